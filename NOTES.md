@@ -1,0 +1,20 @@
+# Notes
+
+## Open questions about the spec
+- **Is a hydrograph time above 604800 a bad line?** The Limits bound only the end time, which is
+  checked last. So it isn't: the failure is `range: HYDRO` with no line number, and a bad line further
+  down is reported first. Times of any length are still compared exactly for `order`.
+- **Can water leave through an outlet that is reported as `never`?** Yes, by R10 and R11. If one more
+  mL would lift the level over an outlet whose rated flow is more than the water left over, the pond
+  stays level with the outlet and that water counts as outflow. The program follows the rules as
+  written, so `outflow` can be above 0 while FIRST is `never` and RATED is 0.
+
+## Rules that must always hold
+1. No water is gained or lost: what was in the pond plus what came in equals what left plus what
+   remains, in every second, every table row and the summary.
+2. Each second ends at the highest storage that its water can support, and never above the bank.
+3. Water goes over the bank only when the pond is full and the outlets can't carry the rest.
+4. The outlets pass what their formulas give at the pond's level, exactly, however large the pond.
+5. A run starts with the least water that reaches the `start` level.
+6. The summary depends on the storm and the pond, and not on `--step` or on redundant rows.
+7. Bad input gives no results: only one line, naming the first failure in the spec's order.
