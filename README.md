@@ -1,0 +1,3 @@
+# pondroute
+
+Routes a storm hydrograph through a detention pond, in exact integers. SPEC.md describes it.

@@ -1,0 +1,2 @@
+// pondroute [--step N] [--tail N] POND HYDRO
+fn main() {}

@@ -1,0 +1,4 @@
+// The whole units that the program works in (R1), with the ranges that the spec's Limits give them.
+
+pub type Level = Int where -1_000_000_000 <= it <= 10_000_000_000  // micrometres
+pub type Volume = Int where 0 <= it <= 100_000_000_000_000         // mL
