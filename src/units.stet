@@ -2,3 +2,6 @@
 
 pub type Level = Int where -1_000_000_000 <= it <= 10_000_000_000  // micrometres
 pub type Volume = Int where 0 <= it <= 100_000_000_000_000         // mL
+pub type Area = Int where 1 <= it <= 100_000_000                   // mm²
+pub type Length = Int where 1 <= it <= 1_000_000                   // mm
+pub type Coefficient = Int where 1 <= it <= 5000                   // thousandths
