@@ -1,0 +1,98 @@
+// A pond, and how one second's water divides into storage, outflow and spill (R8, R10 and R11).
+import ./outlets { Outlet }
+import ./stages { Stages }
+import ./units { Volume }
+
+part proofs/pond
+
+pub const max_outlets = 50
+
+pub data Pond { stages: Stages, outlets: List<Outlet> }
+  where outlets.size <= max_outlets,
+    every outlet in outlets {
+      stages.lowest_level() <= outlet.level < stages.highest_level()
+    }
+
+pub fn Pond.capacity(self) -> Volume { @stages.capacity() }
+
+// Q(v), by R8.
+pub spec fn Pond.exact_flow(self, volume: Int) -> Int {
+  level = @stages.exact_level(volume)
+  @outlets.sum(outlet => outlet.exact_flow(level))
+}
+
+// R10's test: the available water covers this storage, and a second of the flow that it drives.
+pub spec fn Pond.can_store(self, volume: Int, available: Int) -> Bool {
+  volume + @exact_flow(volume) <= available
+}
+
+// Returns the rated flow of all the outlets together, in mL/s, when the pond holds `volume`.
+fn Pond.rated_flow(self, volume: Volume) -> Int {
+  require volume <= @capacity()
+  claim result == @exact_flow(volume)
+
+  level = @stages.level_at(volume)
+  @outlets.sum(outlet => outlet.rated_flow(level))
+}
+
+// Returns the greatest storage that the available water supports.
+fn Pond.settled_storage(self, available: Int) -> Volume {
+  require available >= 0
+  claim result <= @capacity() and @can_store(result, available)
+  claim result == @capacity() or not @can_store(result + 1, available)
+  claim terminates
+
+  proof empty_pond_is_still(self)
+  var low: Volume = 0, high = @capacity()
+  while low < high {
+    invariant low <= high <= @capacity() and @can_store(low, available)
+    invariant high == @capacity() or not @can_store(high + 1, available)
+
+    middle = (low + high + 1) / 2
+    if middle + @rated_flow(middle) <= available { low = middle } else { high = middle - 1 }
+  }
+
+  low
+}
+
+// Where one second's water ends up, in mL.
+pub data Settlement { storage: Volume, outflow: Int, spill: Int }
+
+// The settling function. `available` is the storage before the second, plus the second's inflow.
+pub fn Pond.settle(self, available: Int) -> Settlement {
+  require available >= 0
+
+  // P1
+  claim result.storage >= 0 and result.outflow >= 0 and result.spill >= 0
+  claim result.storage + result.outflow + result.spill == available
+
+  // P2
+  claim result.storage <= @capacity() and @can_store(result.storage, available)
+  claim every volume in result.storage + 1..=@capacity() { not @can_store(volume, available) }
+
+  // P3
+  claim (result.spill > 0) == (available > @capacity() + @exact_flow(@capacity()))
+
+  // P4, and what R11 says of a full pond.
+  claim if result.storage < @capacity() {
+    @exact_flow(result.storage) <= result.outflow <= @exact_flow(result.storage + 1)
+  } else {
+    result.outflow == @exact_flow(result.storage)
+  }
+
+  // Nothing goes over the bank while there's room, and nothing drains from below every outlet.
+  claim if result.spill > 0 { result.storage == @capacity() }
+  claim if result.outflow > 0 {
+    level = @stages.exact_level(min(result.storage + 1, @capacity()))
+    any outlet in @outlets { outlet.level < level }
+  }
+
+  storage = @settled_storage(available)
+  prove every volume in storage + 1..=@capacity() { not @can_store(volume, available) } by {
+    total_flow_rises(self, storage + 1, volume)
+  }
+
+  leaving = available - storage
+  outflow = if storage < @capacity() { leaving } else { @rated_flow(storage) }
+  Settlement { storage, outflow, spill: leaving - outflow }
+}
