@@ -5,3 +5,8 @@ pub type Volume = Int where 0 <= it <= 100_000_000_000_000         // mL
 pub type Area = Int where 1 <= it <= 100_000_000                   // mm²
 pub type Length = Int where 1 <= it <= 1_000_000                   // mm
 pub type Coefficient = Int where 1 <= it <= 5000                   // thousandths
+pub type Flow = Int where 0 <= it <= 1_000_000_000                 // mL/s
+
+pub const max_seconds = 604_800
+
+pub type Seconds = Int where 0 <= it <= max_seconds
