@@ -1,0 +1,81 @@
+// A run of a storm through a pond, a second at a time, with its totals and peaks (R10 to R15).
+import ./hydrograph { Hydrograph }
+import ./pond { Pond }
+import ./units { Level, Seconds, Volume }
+
+// Everything that a run needs.
+pub data Scenario { pond: Pond, start_storage: Volume, hydrograph: Hydrograph, end_time: Seconds }
+  where start_storage <= pond.capacity()
+
+// The storage at a time, and the volumes that have come and gone since time 0, all in mL.
+pub data Totals { time: Seconds, storage: Volume, inflow: Int, outflow: Int, spill: Int }
+
+// The greatest value so far, and the earliest time that had it.
+pub data Peak { value: Int, time: Seconds }
+
+pub type Run {
+  pub readonly scenario: Scenario,
+  pub readonly totals: Totals,
+  pub readonly peak_storage: Peak,
+  pub readonly peak_outflow: Peak,  // This includes spill.
+
+  // For each outlet, the first time at which the level was above it.
+  pub readonly first_flows: List<Seconds?>,
+}
+  // No water is gained or lost over a run.
+  claim @scenario.start_storage + @totals.inflow
+    == @totals.outflow + @totals.spill + @totals.storage
+
+pub fn Run.new(take scenario: Scenario) -> Run {
+  storage = scenario.start_storage
+  outlet_count = scenario.pond.outlets.size
+  var run = Run {
+    scenario,
+    totals: Totals { time: 0, storage, inflow: 0, outflow: 0, spill: 0 },
+    peak_storage: Peak { value: storage, time: 0 },
+    peak_outflow: Peak { value: 0, time: 1 },
+    first_flows: List<Seconds?>.filled(outlet_count, none),
+  }
+
+  run.note_first_flows()
+  run
+}
+
+pub fn Run.level(self) -> Level { @scenario.pond.stages.level_at(@totals.storage) }
+pub fn Run.peak_level(self) -> Level { @scenario.pond.stages.level_at(@peak_storage.value) }
+pub fn Run.is_finished(self) -> Bool { @totals.time == @scenario.end_time }
+
+// Settles each second up to `time`.
+pub fn Run.advance_to(edit self, time: Seconds) {
+  require @totals.time <= time <= @scenario.end_time
+
+  while @totals.time < time { @settle_next_second() }
+}
+
+fn Run.settle_next_second(edit self) {
+  before = @totals
+  time = before.time + 1
+  inflow = @scenario.hydrograph.inflow_by(time)
+  settled = @scenario.pond.settle(before.storage + inflow - before.inflow)
+  @totals = Totals {
+    time,
+    storage: settled.storage,
+    inflow,
+    outflow: before.outflow + settled.outflow,
+    spill: before.spill + settled.spill,
+  }
+
+  leaving = settled.outflow + settled.spill
+  if leaving > @peak_outflow.value { @peak_outflow = Peak { value: leaving, time } }
+  if settled.storage > @peak_storage.value {
+    @peak_storage = Peak { value: settled.storage, time }
+    @note_first_flows()  // The level can only pass an outlet for the first time at a new peak.
+  }
+}
+
+fn Run.note_first_flows(edit self) {
+  level = @level()
+  for i, outlet in @scenario.pond.outlets {
+    if @first_flows[i] is none and level > outlet.level { @first_flows[i] = @totals.time }
+  }
+}
