@@ -43,7 +43,6 @@ pub fn Run.new(take scenario: Scenario) -> Run {
 
 pub fn Run.level(self) -> Level { @scenario.pond.stages.level_at(@totals.storage) }
 pub fn Run.peak_level(self) -> Level { @scenario.pond.stages.level_at(@peak_storage.value) }
-pub fn Run.is_finished(self) -> Bool { @totals.time == @scenario.end_time }
 
 // Settles each second up to `time`.
 pub fn Run.advance_to(edit self, time: Seconds) {
