@@ -1,0 +1,52 @@
+import ./fields { split_fields }
+
+fn parse(text: Str, tail: Seconds) -> (Hydrograph, Seconds) {
+  var file = HydrographFile()
+  for i, line in text.lines() {
+    file.add_line(split_fields(line)) catch problem {
+      fail Rejection { problem, line_number: i + 1 }
+    }
+  }
+
+  file.finish(tail)
+}
+
+// Returns "ok", or the problem and its line.
+fn verdict(text: Str, tail: Seconds = 0) -> Text {
+  _ = parse(text, tail) catch e {
+    return if e.line_number is some(number) { "{e.problem.name} {number}" } else { e.problem.name }
+  }
+
+  "ok"
+}
+
+test "the run ends a tail after the last row" {
+  (hydrograph, end_time) = parse("00 1.5\n10 2.5", 5)
+  expect end_time == 15
+  expect hydrograph.inflow_by(end_time) == 20_000
+}
+
+test "bad lines" {
+  expect verdict("0 1\n" + each("1", "1 1 1", "1.0 1", "-1 1", "1 -1", "x 9999999"))
+    == "malformed 2"
+  expect verdict("0 1000000\n" + each("1 1000000.001", "0 1000001")) == "range 2"
+  expect verdict("1 1\n2 1") == "range 1"
+  expect verdict("0 1\n5 1\n" + each("5 1", "04 1")) == "order 3"
+  expect verdict(each("", "0 1")) == "incomplete"
+}
+
+test "the end time has a limit, which is checked after every line" {
+  huge = "9".repeat(30)
+  expect verdict("0 1\n604800 1") == "ok"
+  expect verdict("0 1\n1 1", tail: 604_799) == "ok"
+  expect verdict("0 1\n1 1", tail: 604_800) == "range"
+  expect verdict(each("0 1\n604801 1", "0 1\n{huge} 1\n1{huge} 1")) == "range"
+  expect verdict("0 1\n604801 1\nx") == "malformed 3"
+  expect verdict("0 1\n{huge} 1\n{huge} 1") == "order 3"
+}
+
+test "one row too many is out of range" {
+  rows = List.filled_by(100_000, time => "{time} 1\n").join("")
+  expect verdict(rows) == "ok"
+  expect verdict(rows + "0 1") == "range 100001"
+}
