@@ -1,0 +1,45 @@
+// Reads the command line. std/cli isn't used, since it has `--help`, `--` and `--step=N`, and takes
+// `-x` for an option, none of which the spec allows.
+import system { Setting }
+import ./report { Step }
+import ./units { Seconds, max_seconds }
+
+pub const synopsis = "pondroute [--step N] [--tail N] POND HYDRO"
+
+pub data UsageError { reason: Text }
+
+pub data Arguments { step: Step?, tail: Seconds, pond: Setting, hydrograph: Setting }
+
+// Reads the argument after an option, if there is one.
+fn option_value(option: Str, value: Setting?, least: Seconds) -> Seconds {
+  if value?.parse_digits(10) is some(number) and least <= number <= max_seconds {
+    return Seconds(number)
+  }
+
+  fail UsageError { reason: "{option} needs a whole number from {least} to {max_seconds}" }
+}
+
+pub fn parse(words: [Setting]) -> Arguments {
+  var step: Step? = none, tail: Seconds? = none, paths = List<Setting>(), at = 0
+  while words.get(at) is some(word) {
+    if not word.starts_with("--") {
+      paths.push(word)
+      at += 1
+      continue
+    }
+
+    if word == "--step" and step is none {
+      step = option_value(word, words.get(at + 1), least: 1)
+    } else if word == "--tail" and tail is none {
+      tail = option_value(word, words.get(at + 1), least: 0)
+    } else {
+      fail UsageError { reason: "unknown or repeated option {word}" }
+    }
+
+    at += 2
+  }
+
+  [pond, hydrograph] = paths else fail UsageError { reason: "expected two paths" }
+  if pond == "-" { fail UsageError { reason: "POND can't be standard input" } }
+  Arguments { step, tail: tail else 0, pond, hydrograph }
+}

@@ -1,0 +1,38 @@
+test "options may stand anywhere" {
+  expected = Arguments { step: 60, tail: 7, pond: "p", hydrograph: "-" }
+  expect parse(["--step", "60", "--tail", "7", "p", "-"]) == expected
+  expect parse(["p", "--tail", "000000000000000000000007", "-", "--step", "60"]) == expected
+}
+
+test "there's no table or tail by default, and one dash doesn't make an option" {
+  expect parse(["-p", "-h"]) == Arguments { step: none, tail: 0, pond: "-p", hydrograph: "-h" }
+}
+
+test "each option's limits are allowed" {
+  expect parse(["p", "h", "--step", "1", "--tail", "604800"]).tail == 604_800
+  expect parse(["p", "h", "--step", "604800", "--tail", "0"]).step == 604_800
+}
+
+test "usage errors" {
+  words: List<Setting> = each(
+    [],
+    ["p"],
+    ["p", "h", "x"],
+    ["-", "h"],
+    ["--help"],
+    ["--", "p", "h"],
+    ["p", "h", "--step=1"],
+    ["p", "h", "--step"],
+    ["p", "h", "--step", "0"],
+    ["p", "h", "--step", "604801"],
+    ["p", "h", "--tail", "-1"],
+    ["p", "h", "--tail", "+1"],
+    ["p", "h", "--tail", "1.0"],
+    ["p", "h", "--tail", ""],
+    ["p", "h", "--tail", "99999999999999999999999"],
+    ["p", "h", "--step", "--tail", "1"],
+    ["p", "h", "--step", "1", "--step", "1"],
+    ["p", "h", "--tail", "0", "--tail", "0"],
+  )
+  expect parse(words) fails UsageError { .. }
+}
