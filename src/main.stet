@@ -1,2 +1,79 @@
 // pondroute [--step N] [--tail N] POND HYDRO
-fn main() {}
+//
+// Routes a storm through a detention pond. This module joins the parts, and words the failures.
+import io
+import system { Setting }
+import ./arguments { Arguments, UsageError, synopsis }
+import ./fields { Rejection }
+import ./hydrograph_file { HydrographFile }
+import ./input { read_lines }
+import ./pond_file { PondFile }
+import ./report { Step, write_report }
+import ./routing { Scenario }
+
+const output_chunk_bytes = 65_536
+
+data Failure { exit_code: u8, word: Text, detail: Text }
+
+// Runs `read_file`, and puts the file's name in any failure.
+fn naming_file<T>(name: Str, read_file: fn() -> T fails io.Error | Rejection) -> T {
+  read_file() catch e {
+    match e {
+      io.Error(_) => fail Failure { exit_code: 3, word: "missing", detail: name }
+      Rejection(rejection) => {
+        detail = if rejection.line_number is some(number) { "{name}:{number}" } else { "{name}" }
+        fail Failure { exit_code: 4, word: rejection.problem.name, detail }
+      }
+    }
+  }
+}
+
+fn read_scenario(given: Arguments) -> Scenario {
+  (pond, start_storage) = naming_file(given.pond, () => {
+    var file = PondFile()
+    read_lines("{given.pond}", (line_number, fields) => file.add_line(line_number, fields))
+    file.finish()
+  })
+
+  (hydrograph, end_time) = naming_file(given.hydrograph, () => {
+    path: Path? = if given.hydrograph == "-" { none } else { "{given.hydrograph}" }
+    var file = HydrographFile()
+    read_lines(path, (_, fields) => file.add_line(fields))
+    file.finish(given.tail)
+  })
+
+  Scenario { pond, start_storage, hydrograph, end_time }
+}
+
+// `io.with_stdout` would buffer this too, but it chooses its own exit code when output is lost.
+fn print_report(take scenario: Scenario, step: Step?) {
+  var pending = ""
+  write_report(scenario, step, text => {
+    pending.add(text)
+    if pending.size >= output_chunk_bytes {
+      io.write_stdout(pending)
+      pending.clear()
+    }
+  })
+
+  io.write_stdout(pending)
+}
+
+fn run() {
+  given = arguments.parse(Env.args()) catch e {
+    fail Failure { exit_code: 2, word: "usage", detail: "{e.reason} ({synopsis})" }
+  }
+
+  scenario = read_scenario(given)
+  print_report(scenario, given.step) catch _ {
+    fail Failure { exit_code: 5, word: "write", detail: "standard output" }
+  }
+}
+
+fn main() -> u8 {
+  run() catch e {
+    return io.report(e.exit_code, "pondroute: {system.unquoted_line("{e.word}: {e.detail}")}")
+  }
+
+  0
+}

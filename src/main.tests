@@ -1,0 +1,184 @@
+// These tests run the real main on a simulated machine.
+import server/scenarios { CommandResult, run_command, start_command, write_file }
+
+// Runs the program where p.txt holds `pond`, and h.txt holds `hydrograph`.
+fn expect_run(
+  arguments: Str,
+  pond: [u8],
+  hydrograph: [u8],
+  expected: CommandResult,
+  input: [u8] = [],
+) {
+  scenarios.run(main, autostart: false, files: [("p.txt", pond), ("h.txt", hydrograph)], () => {
+    expect run_command(arguments, input: input) == expected
+  })
+}
+
+fn refusal(exit_code: Int, message: Str) -> CommandResult {
+  CommandResult { exit_code, stderr: "pondroute: {message}\n" }
+}
+
+test "a weir starts within a second" with scenarios {
+  pond = "# test pond\nstage 0 0\nstage 1 1\nweir crest 0.5 1 1\nstart 0.4\n"
+  stdout = """
+    row 0 0.400000 0.400000 0.000000 0.000000 0.000000
+    row 1 0.510000 0.510000 0.111000 0.001000 0.000000
+    row 2 0.540000 0.540000 0.038000 0.008000 0.000000
+    row 3 0.533789 0.533789 0.000000 0.006211 0.000000
+    peak_level 0.540000 2
+    peak_outflow 8.000 2
+    start_storage 0.400000
+    inflow 0.149000
+    outflow 0.015211
+    spill 0.000000
+    end_storage 0.533789
+    outlet crest 1 8.000
+
+    """
+  expect_run("--step 1 --tail 1 p.txt h.txt", pond, "0 146\n1 76\n2 0\n", CommandResult { stdout })
+}
+
+test "an orifice, with HYDRO on standard input" with scenarios {
+  pond = "stage 0 0\nstage 1 1\norifice low 0 10000 1\nweir high 0.9 2 1.7\n"
+  stdout = """
+    peak_level 0.100000 1
+    peak_outflow 14.004 1
+    start_storage 0.000000
+    inflow 0.114004
+    outflow 0.014004
+    spill 0.000000
+    end_storage 0.100000
+    outlet low 1 14.004
+    outlet high never 0.000
+
+    """
+  expect_run("p.txt -", pond, "", CommandResult { stdout }, input: "0 114.004\n1 114.004\n")
+}
+
+test "a full pond spills" with scenarios {
+  pond = "stage 0 0\nstage 1 1\nweir w 0.99 1 1\n"
+  stdout = """
+    peak_level 1.000000 1
+    peak_outflow 200.000 1
+    start_storage 0.000000
+    inflow 1.200000
+    outflow 0.001000
+    spill 0.199000
+    end_storage 1.000000
+    outlet w 1 1.000
+
+    """
+  expect_run("p.txt h.txt", pond, "0 1200\n1 1200\n", CommandResult { stdout })
+}
+
+test "one mL arrives in the third second" with scenarios {
+  pond = "stage 0 0\nstage 1 1\n"
+  stdout = """
+    row 0 0.000000 0.000000 0.000000 0.000000 0.000000
+    row 2 0.000000 0.000000 0.000000 0.000000 0.000000
+    row 3 0.000001 0.000001 0.000001 0.000000 0.000000
+    peak_level 0.000001 3
+    peak_outflow 0.000 1
+    start_storage 0.000000
+    inflow 0.000001
+    outflow 0.000000
+    spill 0.000000
+    end_storage 0.000001
+
+    """
+  expect_run("--step 2 p.txt h.txt", pond, "0 0\n3 0.001\n", CommandResult { stdout })
+}
+
+test "levels below zero, CRLF, comments and no last line end" with scenarios {
+  pond = "stage -1 0\r\nstage 0 2\r\n"
+  stdout = """
+    peak_level -0.500000 1
+    peak_outflow 0.000 1
+    start_storage 0.000000
+    inflow 1.000000
+    outflow 0.000000
+    spill 0.000000
+    end_storage 1.000000
+
+    """
+  expect_run("p.txt h.txt --tail 2", pond, "# storm\n\n 0\t1000\n1 1000", CommandResult { stdout })
+}
+
+const plain_pond = "stage 0 0\nstage 1 1\n"
+const plain_storm = "0 1\n1 1\n"
+
+test "the owner's examples of failures" with scenarios {
+  match each(0..6) {
+    0 => expect_run("", "", "", refusal(2, "usage: expected two paths ({synopsis})"))
+    1 => expect_run("nope.txt h.txt", "", plain_storm, refusal(3, "missing: nope.txt"))
+    2 => expect_run(
+      "p.txt h.txt",
+      "stage 0 0\nstage 1 abc\n",
+      plain_storm,
+      refusal(4, "malformed: p.txt:2"),
+    )
+    3 => expect_run("p.txt h.txt", plain_pond, "0 1\n5 1\n5 2\n", refusal(4, "order: h.txt:3"))
+    4 => expect_run("p.txt h.txt", plain_pond, "", refusal(4, "incomplete: h.txt"))
+    else => expect_run(
+      "p.txt h.txt",
+      plain_pond + "weir w 1 1 1.7\n",
+      plain_storm,
+      refusal(4, "range: p.txt:3"),
+    )
+  }
+}
+
+test "skipped lines are counted, and standard input is named by a dash" with scenarios {
+  expect_run(
+    "p.txt -",
+    plain_pond,
+    "",
+    refusal(4, "order: -:5"),
+    input: "# storm\r\n\r\n0 1\n \t\n0 1",
+  )
+}
+
+test "a comment may hold any bytes" with scenarios {
+  pond = concat(["#", [u8(0xff), 0, '\r'], "\nstart 0\nstart 0"])
+  expect_run("p.txt h.txt", pond, plain_storm, refusal(4, "repeat: p.txt:3"))
+}
+
+test "a byte-order mark, or a CR that isn't part of a CRLF, is malformed" with scenarios {
+  storm = each("\u{feff}0 1\n1 1\n", "0 1\r1 1\n", "0 1\r\r\n1 1\n", "0 1\r")
+  expect_run("p.txt h.txt", plain_pond, storm, refusal(4, "malformed: h.txt:1"))
+}
+
+test "usage comes before POND, and all of POND before HYDRO" with scenarios {
+  (arguments, expected) = each(
+    ("nope.txt h.txt --x", refusal(2, "usage: unknown or repeated option --x ({synopsis})")),
+    ("p.txt nope.txt", refusal(4, "range: p.txt:1")),
+  )
+  expect_run(arguments, "start 2\n" + plain_pond, "", expected)
+}
+
+test "an end time that's too late names HYDRO, and prints no rows" with scenarios {
+  expect_run(
+    "--step 1 --tail 604800 p.txt h.txt",
+    plain_pond,
+    plain_storm,
+    refusal(4, "range: h.txt"),
+  )
+}
+
+test "a path with a line break still gives one line" with scenarios {
+  expect_run("p.txt 'a\nb'", plain_pond, "", refusal(3, "missing: a\\x0ab"))
+}
+
+test "output that can't be written is a failure" with scenarios {
+  scenarios.run(
+    main,
+    autostart: false,
+    files: [("p.txt", plain_pond), ("h.txt", plain_storm)],
+    () => {
+      process = start_command("p.txt h.txt")
+      process.close_output()
+      expect process.wait_for_exit(1m) == 5
+      expect process.stderr() == "pondroute: write: standard output\n"
+    },
+  )
+}

@@ -1,0 +1,52 @@
+#!/bin/bash
+# Tries the built program, $PROGRAM, on what a simulated machine can't show.
+set -eu
+
+# expect_failure CODE MESSAGE ARGUMENTS...
+expect_failure() {
+  local expected="$1 pondroute: $2" code=0
+  shift 2
+  "$PROGRAM" "$@" > out 2> err || code=$?
+  if [ "$code $(cat err)" != "$expected" ] || [ -s out ]; then
+    echo "$*: expected '$expected' and no output, but got '$code $(cat err)'"
+    exit 1
+  fi
+}
+
+printf 'stage 0 0\nstage 1 1\nweir w 0.99 1 1\n' > pond
+printf '0 1200\n1 1200\n' > storm
+cat > expected <<'END'
+peak_level 1.000000 1
+peak_outflow 200.000 1
+start_storage 0.000000
+inflow 1.200000
+outflow 0.001000
+spill 0.199000
+end_storage 1.000000
+outlet w 1 1.000
+END
+
+expect_summary() {
+  "$PROGRAM" "$@" > out
+  diff expected out
+}
+
+# Files, pipes and odd names all work as inputs.
+cp pond ./-p
+ln -s storm link
+expect_summary pond storm
+expect_summary -p link
+expect_summary "$PWD/pond" - < storm
+cat storm | expect_summary pond -
+expect_summary <(cat pond) <(cat storm)
+
+mkdir folder
+expect_failure 3 'missing: folder' folder storm
+expect_failure 3 'missing: ' '' storm
+expect_failure 3 'missing: -' pond - < folder
+expect_failure 2 \
+  'usage: unknown or repeated option --help (pondroute [--step N] [--tail N] POND HYDRO)' --help
+
+code=0
+"$PROGRAM" pond storm > /dev/full 2> err || code=$?
+[ "$code $(cat err)" = '5 pondroute: write: standard output' ]
