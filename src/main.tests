@@ -1,5 +1,6 @@
 // These tests run the real main on a simulated machine.
-import server/scenarios { CommandResult, run_command, start_command, write_file }
+import server/scenarios { CommandResult, run_command, start_command }
+import ./model { Case, Drawn }
 
 // Runs the program where p.txt holds `pond`, and h.txt holds `hydrograph`.
 fn expect_run(
@@ -181,4 +182,23 @@ test "output that can't be written is a failure" with scenarios {
       expect process.stderr() == "pondroute: write: standard output\n"
     },
   )
+}
+
+type ShortStep = Int where 1 <= it <= 7
+
+// Returns what the program prints for a valid input.
+fn output_for(case: Case, step: ShortStep?) -> Text {
+  options = if step is some(n) { "--step {n}" } else { "" }
+  var output = ""
+  scenarios.run(main, autostart: false, files: [("p.txt", case.pond_text())], () => {
+    result = run_command("{options} --tail {case.tail} p.txt -", input: case.hydrograph_text())
+    expect result.exit_code == 0 and result.stderr == ""
+    output = result.stdout
+  })
+
+  output
+}
+
+test "the whole output matches the model's" (drawn: Drawn, step: ShortStep?) with scenarios {
+  expect output_for(drawn.case(), step) == drawn.case().expected_output(step)
 }

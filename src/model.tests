@@ -1,0 +1,236 @@
+// Generated ponds and storms, and a slow model of what the program should print for them. The model
+// is written from SPEC.md, in big integers, and shares no code with the program.
+import big { Integer }
+
+// A number from 1 to 999,000, whose size varies widely so that ponds may fill, drain or do neither.
+data Amount { digits: Digits, zeros: Zeros }
+type Digits = Int where 1 <= it <= 999
+type Zeros = Int where 0 <= it <= 3
+type Gap = Int where 1 <= it <= 4
+
+fn Amount.value(self) -> Int { @digits * 10.pow(@zeros) }
+
+data DrawnOutlet { is_weir: Bool, height: u8, size: Amount, coefficient: Digits }
+
+// What a test generates. Each list holds what's added to the first row of its table.
+pub data Drawn {
+  floor: i16,
+  first_layer: (Digits, Amount),
+  more_layers: [(Amount, Amount)?; 2],
+  outlets: [DrawnOutlet?; 3],
+  start_height: u8?,
+  first_flow: Amount?,
+  second_reading: (Gap, Amount?),
+  more_readings: [(Gap, Amount?)?; 2],
+  tail: Gap?,
+}
+
+pub data CaseOutlet { is_weir: Bool, level: Int, size: Int, coefficient: Int }
+
+// A valid input, in R1's units.
+pub data Case {
+  stages: List<(Int, Int)>,
+  outlets: List<CaseOutlet>,
+  start: Int?,
+  readings: List<(Int, Int)>,
+  tail: Int,
+}
+
+pub fn Drawn.case(self) -> Case {
+  floor = Int(@floor) * 1000
+  var level = floor + @first_layer.0 * 1000, volume = @first_layer.1.value() * 1000
+  var stages: List<(Int, Int)> = [(floor, 0), (level, volume)]
+  for (rise, more_volume) in @more_layers.filter_map(layer => layer) {
+    level += rise.value() * 1000
+    volume += more_volume.value() * 1000
+    stages.push((level, volume))
+  }
+
+  depth_mm = (level - floor) / 1000
+  outlets = @outlets.filter_map(outlet => outlet).map(outlet => CaseOutlet {
+    is_weir: outlet.is_weir,
+    level: floor + depth_mm * outlet.height / 256 * 1000,
+    size: outlet.size.value(),
+    coefficient: outlet.coefficient * 5,
+  })
+
+  var time = 0
+  var readings: List<(Int, Int)> = [(0, @first_flow?.value() else 0)]
+  var later: List<(Gap, Amount?)> = [@second_reading]
+  later.append(@more_readings.filter_map(reading => reading))
+  for (gap, flow) in later {
+    time += gap
+    readings.push((time, flow?.value() else 0))
+  }
+
+  start = @start_height.map(height => floor + depth_mm * height / 255 * 1000)
+  Case { stages, outlets, start, readings, tail: @tail else 0 }
+}
+
+fn decimals(count: Int, places: Int) -> Text {
+  digits = count.abs().zero_pad(places + 1)
+  point = digits.size - places
+  "{if count < 0 { "-" } else { "" }}{digits[..point]}.{digits[point..]}"
+}
+
+pub fn Case.pond_text(self) -> Text {
+  var text = ""
+  for i, outlet in @outlets {
+    (word, size) = if outlet.is_weir {
+      ("weir", decimals(outlet.size, 3))
+    } else {
+      ("orifice", "{outlet.size}")
+    }
+
+    text.add(
+      "{word} o{i} {decimals(outlet.level / 1000, 3)} {size} {decimals(outlet.coefficient, 3)}\n"
+    )
+  }
+
+  if @start is some(level) { text.add("start {decimals(level / 1000, 3)}\n") }
+  for (level, volume) in @stages {
+    text.add("stage {decimals(level / 1000, 3)} {decimals(volume / 1000, 3)}\n")
+  }
+
+  text
+}
+
+pub fn Case.hydrograph_text(self) -> Text {
+  @readings.map(((time, flow)) => "{time} {decimals(flow, 3)}\n").join("")
+}
+
+fn product(factors: [Int]) -> Integer {
+  var total = Integer.from_int(1)
+  for factor in factors { total = total.mul_int(factor) }
+  total
+}
+
+fn quotient(n: Integer, divisor: Int) -> Integer {
+  n.div_rounded(Integer.from_int(divisor), :floor) else panic("the divisor is 0")
+}
+
+fn small(n: Integer) -> Int { n.to_int() else panic("{n} is too large") }
+
+// The last of `low..=high` that passes a test, which holds at `low` and stays false once it's
+// false.
+fn last_passing(low: Int, high: Int, passes: fn(Int) -> Bool) -> Int {
+  var found = low
+  for bit in reverse 0..48 {
+    if found + (1 << bit) <= high and passes(found + (1 << bit)) { found += 1 << bit }
+  }
+
+  found
+}
+
+// R3
+fn Case.level(self, v: Int) -> Int {
+  for i in reverse 1..@stages.size {
+    (z0, v0) = @stages[i - 1]
+    (z1, v1) = @stages[i]
+    if v0 <= v <= v1 {
+      return z0 + small(quotient(product([z1 - z0, v - v0]), v1 - v0))
+    }
+  }
+
+  panic("{v} is outside the stages")
+}
+
+// R5 to R7
+fn CaseOutlet.flow(self, level: Int) -> Int {
+  (h, c) = (level - @level, @coefficient)
+  if h <= 0 { return 0 }
+  square = if @is_weir {
+    quotient(product([c, c, @size, @size, h, h, h]), 10.pow(18))
+  } else {
+    quotient(product([c, c, @size, @size, 196_133, h]), 10.pow(16))
+  }
+
+  small(square.magnitude.sqrt().to_integer())
+}
+
+// R8
+fn Case.flow(self, v: Int) -> Int { @outlets.sum(outlet => outlet.flow(@level(v))) }
+
+// R9
+fn Case.arrived(self, t: Int) -> Int {
+  var p = 0
+  for i in 1..@readings.size {
+    (t0, q0) = @readings[i - 1]
+    (t1, q1) = @readings[i]
+    (d, s) = (t1 - t0, t - t0)
+    if t < t1 {
+      return (p * d + 2 * q0 * s * d + (q1 - q0) * s * s).floor_div(2 * d)
+    }
+
+    p += (q0 + q1) * d
+  }
+
+  p / 2
+}
+
+data Second { storage: Int, inflow: Int = 0, outflow: Int = 0, spill: Int = 0 }
+
+// R4, R10 and R11. The list is indexed by time.
+fn Case.history(self) -> List<Second> {
+  capacity = @stages[@stages.size - 1].1
+  start = if @start is some(level) {
+    last_passing(-1, capacity, v => @level(v) < level) + 1
+  } else {
+    0
+  }
+
+  var history: List<Second> = [Second { storage: start }]
+  for t in 1..=@readings[@readings.size - 1].0 + @tail {
+    inflow = @arrived(t) - @arrived(t - 1)
+    a = history[t - 1].storage + inflow
+    storage = last_passing(0, capacity, v => v + @flow(v) <= a)
+    outflow = if storage < capacity { a - storage } else { @flow(storage) }
+    history.push(Second { storage, inflow, outflow, spill: a - storage - outflow })
+  }
+
+  history
+}
+
+fn volumes(seconds: [Second]) -> List<Text> {
+  [seconds.sum(s => s.inflow), seconds.sum(s => s.outflow), seconds.sum(s => s.spill)].map(
+    v => decimals(v, 6)
+  )
+}
+
+pub fn Case.expected_output(self, step: Int?) -> Text {
+  history = @history()
+  end = history.size - 1
+  var text = "", next = 0
+  for t, second in history {
+    if step is some(n) and (t % n == 0 or t == end) {
+      state = "{decimals(@level(second.storage), 6)} {decimals(second.storage, 6)}"
+      text.add("row {t} {state} {volumes(history[next..t + 1]).join(" ")}\n")
+      next = t + 1
+    }
+  }
+
+  // R12 to R15
+  var fullest = 0, busiest = 1
+  for t, second in history {
+    if second.storage > history[fullest].storage { fullest = t }
+    if second.outflow + second.spill > history[busiest].outflow + history[busiest].spill {
+      busiest = t
+    }
+  }
+
+  peak = @level(history[fullest].storage)
+  totals = volumes(history)
+  text.add("peak_level {decimals(peak, 6)} {fullest}\n")
+  text.add(
+    "peak_outflow {decimals(history[busiest].outflow + history[busiest].spill, 3)} {busiest}\n"
+  )
+  text.add("start_storage {decimals(history[0].storage, 6)}\n")
+  text.add("inflow {totals[0]}\noutflow {totals[1]}\nspill {totals[2]}\n")
+  text.add("end_storage {decimals(history[end].storage, 6)}\n")
+  for i, outlet in @outlets {
+    first = history.find_where(second => @level(second.storage) > outlet.level).map(t => "{t}")
+    text.add("outlet o{i} {first else "never"} {decimals(outlet.flow(peak), 3)}\n")
+  }
+
+  text
+}
