@@ -202,3 +202,61 @@ fn output_for(case: Case, step: ShortStep?) -> Text {
 test "the whole output matches the model's" (drawn: Drawn, step: ShortStep?) with scenarios {
   expect output_for(drawn.case(), step) == drawn.case().expected_output(step)
 }
+
+// Reads a printed volume as mL.
+fn millilitres(word: Str) -> Int {
+  word.replace(".", "").to_int() else panic("{word} isn't a number")
+}
+
+fn summary_of(output: Str) -> Text {
+  output.lines().filter(line => not line.starts_with("row ")).map(line => "{line}\n").join("")
+}
+
+fn total(output: Str, name: Str) -> Int {
+  line =
+    output.lines().first_where(each => each.starts_with("{name} ")) else panic("there's no {name}")
+  millilitres(line[name.size + 1..])
+}
+
+test "P6: the summary and every row balance as printed" (drawn: Drawn, step: ShortStep)
+    with scenarios {
+  output = output_for(drawn.case(), step)
+  expect total(output, "start_storage") + total(output, "inflow")
+    == total(output, "outflow") + total(output, "spill") + total(output, "end_storage")
+
+  var before = total(output, "start_storage")
+  for line in output.lines() {
+    ["row", _, _, storage, inflow, outflow, spill] = line.words().list() else continue
+    expect before + millilitres(inflow)
+      == millilitres(outflow) + millilitres(spill) + millilitres(storage)
+    before = millilitres(storage)
+  }
+
+  expect before == total(output, "end_storage")
+}
+
+test "P7: the step doesn't change the summary" (drawn: Drawn, step: ShortStep) with scenarios {
+  expect summary_of(output_for(drawn.case(), step)) == output_for(drawn.case(), none)
+}
+
+test "P7: a row on the line between its neighbours doesn't change the summary" (
+  drawn: Drawn,
+  choice: u8,
+  parts_before: ShortStep,
+  parts_after: ShortStep,
+) with scenarios {
+  // Scaling every time and flow by `parts` puts a whole point at each part of a segment.
+  parts = parts_before + parts_after
+  var case = drawn.case()
+  case.readings = case.readings.map(((time, flow)) => (time * parts, flow * parts))
+  expected = output_for(case, none)
+
+  at = 1 + choice % (case.readings.size - 1)
+  (t0, q0) = case.readings[at - 1]
+  (t1, q1) = case.readings[at]
+  case.readings.insert(
+    at,
+    (t0 + (t1 - t0) / parts * parts_before, q0 + (q1 - q0) / parts * parts_before),
+  )
+  expect output_for(case, none) == expected
+}
