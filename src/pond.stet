@@ -1,5 +1,6 @@
 // A pond, and how one second's water divides into storage, outflow and spill (R8, R10 and R11).
 import ./outlets { Outlet }
+import ./search { Search }
 import ./stages { Stages }
 import ./units { Volume }
 
@@ -35,21 +36,42 @@ fn Pond.rated_flow(self, volume: Volume) -> Int {
   @outlets.sum(outlet => outlet.rated_flow(level))
 }
 
-// Returns the greatest storage that the available water supports.
-fn Pond.settled_storage(self, available: Int) -> Volume {
+// Returns the greatest storage that the available water supports, looking first at `guess`.
+fn Pond.settled_storage(self, available: Int, guess: Volume) -> Volume {
   require available >= 0
   claim result <= @capacity() and @can_store(result, available)
   claim result == @capacity() or not @can_store(result + 1, available)
   claim terminates
 
   proof empty_pond_is_still(self)
-  var low: Volume = 0, high = @capacity()
+  var low: Volume = 0, high: Volume = min(@capacity(), available), search = Search()
+  var trial = max(min(guess, high), 1)
   while low < high {
     invariant low <= high <= @capacity() and @can_store(low, available)
     invariant high == @capacity() or not @can_store(high + 1, available)
+    invariant low == high or low < trial <= high
+    decreases high - low
 
-    middle = (low + high + 1) / 2
-    if middle + @rated_flow(middle) <= available { low = middle } else { high = middle - 1 }
+    // Q never falls as the pond fills, so the answer lies between the trial and what its flow
+    // leaves.
+    remaining = available - @rated_flow(trial)
+    if trial <= remaining {
+      prove if remaining < high { not @can_store(remaining + 1, available) } by {
+        total_flow_rises(self, trial, remaining + 1)
+      }
+
+      low = trial
+      high = min(high, remaining)
+    } else {
+      prove if remaining > low { @can_store(remaining, available) } by {
+        total_flow_rises(self, remaining, trial)
+      }
+
+      low = max(low, remaining)
+      high = trial - 1
+    }
+
+    if low < high { trial = search.next(trial, trial - remaining, low + 1, high) }
   }
 
   low
@@ -59,7 +81,8 @@ fn Pond.settled_storage(self, available: Int) -> Volume {
 pub data Settlement { storage: Volume, outflow: Int, spill: Int }
 
 // The settling function. `available` is the storage before the second, plus the second's inflow.
-pub fn Pond.settle(self, available: Int) -> Settlement {
+// A `guess` near the new storage makes it quicker, and never changes the result.
+pub fn Pond.settle(self, available: Int, guess: Volume = 0) -> Settlement {
   require available >= 0
 
   // P1
@@ -87,7 +110,7 @@ pub fn Pond.settle(self, available: Int) -> Settlement {
     any outlet in @outlets { outlet.level < level }
   }
 
-  storage = @settled_storage(available)
+  storage = @settled_storage(available, guess)
   prove every volume in storage + 1..=@capacity() { not @can_store(volume, available) } by {
     total_flow_rises(self, storage + 1, volume)
   }

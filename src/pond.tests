@@ -35,3 +35,8 @@ test "water can leave while the level only reaches an outlet" {
   orifice = Outlet { name: "o", level: 100, shape: :orifice(1_000_000), coefficient: 1000 }
   expect unit_pond([orifice]).settle(150) == Settlement { storage: 100, outflow: 50, spill: 0 }
 }
+
+test "the guess doesn't change the result" (available: u32, guess: Volume) {
+  pond = unit_pond([weir_at(0), weir_at(500_000)])
+  expect pond.settle(available, guess) == pond.settle(available)
+}

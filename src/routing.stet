@@ -55,7 +55,7 @@ fn Run.settle_next_second(edit self) {
   before = @totals
   time = before.time + 1
   inflow = @scenario.hydrograph.inflow_by(time)
-  settled = @scenario.pond.settle(before.storage + inflow - before.inflow)
+  settled = @scenario.pond.settle(before.storage + inflow - before.inflow, guess: before.storage)
   @totals = Totals {
     time,
     storage: settled.storage,
