@@ -44,12 +44,14 @@ fn scaled(a: i128, b: i128, divisor: i128) -> i128 {
 
 fn squared_orifice_flow(c: Coefficient, area: Area, head: Head) -> i128 {
   claim result == c * c * area * area * twice_gravity * head / orifice_divisor
+  claim 0 <= result <= 1 << 76
 
   scaled(i128(c * c) * (area * area) * twice_gravity, head, orifice_divisor)
 }
 
 fn squared_weir_flow(c: Coefficient, length: Length, head: Head) -> i128 {
   claim result == c * c * length * length * head * head * head / weir_divisor
+  claim 0 <= result <= 1 << 105
 
   scaled(i128(c * c) * (length * length), i128(head) * head * head, weir_divisor)
 }

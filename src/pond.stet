@@ -41,13 +41,15 @@ fn Pond.settled_storage(self, available: Int, guess: Volume) -> Volume {
   require available >= 0
   claim result <= @capacity() and @can_store(result, available)
   claim result == @capacity() or not @can_store(result + 1, available)
+  claim never panics
   claim terminates
 
   proof empty_pond_is_still(self)
   var low: Volume = 0, high: Volume = min(@capacity(), available), search = Search()
   var trial = max(min(guess, high), 1)
   while low < high {
-    invariant low <= high <= @capacity() and @can_store(low, available)
+    invariant low <= high <= @capacity()
+    invariant @can_store(low, available)
     invariant high == @capacity() or not @can_store(high + 1, available)
     invariant low == high or low < trial <= high
     decreases high - low
@@ -84,6 +86,8 @@ pub data Settlement { storage: Volume, outflow: Int, spill: Int }
 // A `guess` near the new storage makes it quicker, and never changes the result.
 pub fn Pond.settle(self, available: Int, guess: Volume = 0) -> Settlement {
   require available >= 0
+  claim never panics
+  claim terminates
 
   // P1
   claim result.storage >= 0 and result.outflow >= 0 and result.spill >= 0
@@ -116,6 +120,7 @@ pub fn Pond.settle(self, available: Int, guess: Volume = 0) -> Settlement {
   }
 
   leaving = available - storage
+  prove 0 <= @exact_flow(storage) <= leaving
   outflow = if storage < @capacity() { leaving } else { @rated_flow(storage) }
   Settlement { storage, outflow, spill: leaving - outflow }
 }

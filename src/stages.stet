@@ -67,6 +67,7 @@ pub fn Stages.least_volume_reaching(self, level: Level) -> Volume {
   // P5
   claim result <= @capacity() and @exact_level(result) >= level
   claim every volume in 0..result { @exact_level(volume) < level }
+  claim never panics
   claim terminates
 
   proof level_at_ends(self)
