@@ -48,9 +48,10 @@ fn Pond.settled_storage(self, available: Int, guess: Volume) -> Volume {
   var low: Volume = 0, high: Volume = min(@capacity(), available), search = Search()
   var trial = max(min(guess, high), 1)
   while low < high {
-    invariant low <= high <= @capacity()
+    // The answer is from `low` to `high`: the water supports the one, and nothing above the other.
     invariant @can_store(low, available)
-    invariant high == @capacity() or not @can_store(high + 1, available)
+      and (high == @capacity() or not @can_store(high + 1, available))
+    invariant low <= high <= @capacity()
     invariant low == high or low < trial <= high
     decreases high - low
 

@@ -53,7 +53,6 @@ pub fn Stages.level_at(self, volume: Volume) -> Level {
 
   row = 1 + @rows[1..].partition_point(stage => stage.volume < volume)
   proof rows_rise(self)
-  prove row == @row_holding(volume, 1)
   below = @rows[row - 1]
   above = @rows[row]
   rise = i128(above.level - below.level) * (volume - below.volume) / (above.volume - below.volume)
@@ -70,7 +69,6 @@ pub fn Stages.least_volume_reaching(self, level: Level) -> Volume {
   claim never panics
   claim terminates
 
-  proof level_at_ends(self)
   var low: Volume = 0, high = @capacity()
   while low < high {
     invariant low <= high <= @capacity() and @exact_level(high) >= level

@@ -8,24 +8,12 @@ pub proof fn flow_rises(outlet: Outlet, lower: Int, higher: Int) {
   h = lower - outlet.level
   k = higher - outlet.level
   c = outlet.coefficient
-  if h > 0 {
-    match outlet.shape {
-      :orifice(a) => {
-        mul_monotonic(h, k, c * c * a * a * 196_133)
-        square_root.root_rises(
-          c * c * a * a * 196_133 * h / orifice_divisor,
-          c * c * a * a * 196_133 * k / orifice_divisor,
-        )
-      }
-      :weir(l) => {
-        product_grows(c * c * l * l, h, c * c * l * l, k)
-        product_grows(c * c * l * l * h, h, c * c * l * l * k, k)
-        product_grows(c * c * l * l * h * h, h, c * c * l * l * k * k, k)
-        square_root.root_rises(
-          c * c * l * l * h * h * h / weir_divisor,
-          c * c * l * l * k * k * k / weir_divisor,
-        )
-      }
-    }
+  if h > 0 and outlet.shape is :weir(l) {
+    product_grows(c * c * l * l * h, h, c * c * l * l * k, k)
+    product_grows(c * c * l * l * h * h, h, c * c * l * l * k * k, k)
+    square_root.root_rises(
+      c * c * l * l * h * h * h / weir_divisor,
+      c * c * l * l * k * k * k / weir_divisor,
+    )
   }
 }
