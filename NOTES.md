@@ -18,3 +18,14 @@
 5. A run starts with the least water that reaches the `start` level.
 6. The summary depends on the storm and the pond, and not on `--step` or on redundant rows.
 7. Bad input gives no results: only one line, naming the first failure in the spec's order.
+
+## Other rules
+- A failure's DETAIL is just `PATH` or `PATH:LINE`, with control characters escaped so that it stays
+  one line. For `usage` it's the reason and the synopsis, and for `write` it's `standard output`.
+- A CR ends a line only before an LF. Anywhere else outside a comment it's `malformed`, even as the
+  file's last byte. So is a byte-order mark.
+- A name of more than 32 characters is `malformed`. A well-formed number is never `malformed` for its
+  length, and one that's too large is `range`.
+- `-0` is a valid level, and is 0. Any other number that starts with `-` is `malformed`.
+- `--`, `--help` and `--step=N` are unknown options. An argument with one dash, such as `-p`, is a path.
+- A reader that closes the output pipe early causes a `write` failure.
