@@ -28,7 +28,7 @@ storm. HYDRO may be `-`, for standard input.
     outlet crest 1 8.000
 
 A week with 50 outlets takes a few seconds and about 12 MB, and the slowest pond that was tried took
-16 s. Input is held a line at a time, so a very long line needs up to twice its size in memory.
+16 s. Input is held a line at a time, so a very long line needs a few times its size in memory.
 
 ## What's proved
 
