@@ -9,7 +9,7 @@ import ./hydrograph_file { HydrographFile }
 import ./input { read_lines }
 import ./pond_file { PondFile }
 import ./report { Step, write_report }
-import ./routing { Scenario }
+import ./scenario { Scenario }
 
 const output_chunk_bytes = 65_536
 

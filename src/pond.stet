@@ -27,6 +27,20 @@ pub spec fn Pond.can_store(self, volume: Int, available: Int) -> Bool {
   volume + @exact_flow(volume) <= available
 }
 
+// R10's new storage, found by trying every volume from `most` down.
+pub spec fn Pond.greatest_storable(self, available: Int, most: Int) -> Int {
+  require most >= 0
+  claim 0 <= result <= most
+  claim result == 0 or @can_store(result, available)
+  claim every volume in result + 1..=most { not @can_store(volume, available) }
+
+  if most == 0 or @can_store(most, available) {
+    most
+  } else {
+    @greatest_storable(available, most - 1)
+  }
+}
+
 // Returns the rated flow of all the outlets together, in mL/s, when the pond holds `volume`.
 fn Pond.rated_flow(self, volume: Volume) -> Int {
   require volume <= @capacity()
@@ -97,6 +111,7 @@ pub fn Pond.settle(self, available: Int, guess: Volume = 0) -> Settlement {
   // P2
   claim result.storage <= @capacity() and @can_store(result.storage, available)
   claim every volume in result.storage + 1..=@capacity() { not @can_store(volume, available) }
+  claim result.storage == @greatest_storable(available, @capacity())
 
   // P3
   claim (result.spill > 0) == (available > @capacity() + @exact_flow(@capacity()))

@@ -1,5 +1,6 @@
 // The program's output: the table, if it was asked for, and then the summary.
-import ./routing { Run, Scenario, Totals }
+import ./routing { Run, Totals }
+import ./scenario { Scenario }
 import ./units { Seconds }
 
 pub type Step = Seconds where it >= 1

@@ -1,11 +1,7 @@
 // A run of a storm through a pond, a second at a time, with its totals and peaks (R10 to R15).
-import ./hydrograph { Hydrograph }
-import ./pond { Pond }
+import ./hydrograph
+import ./scenario { Scenario }
 import ./units { Level, Seconds, Volume }
-
-// Everything that a run needs.
-pub data Scenario { pond: Pond, start_storage: Volume, hydrograph: Hydrograph, end_time: Seconds }
-  where start_storage <= pond.capacity()
 
 // The storage at a time, and the volumes that have come and gone since time 0, all in mL.
 pub data Totals { time: Seconds, storage: Volume, inflow: Int, outflow: Int, spill: Int }
@@ -26,7 +22,18 @@ pub type Run {
   claim @scenario.start_storage + @totals.inflow
     == @totals.outflow + @totals.spill + @totals.storage
 
+  // R9 to R11, and R15
+  claim @totals.time <= @scenario.end_time
+  claim @totals.storage == @scenario.storage_at(@totals.time)
+  claim @totals.inflow == @scenario.hydrograph.exact_inflow(@totals.time)
+  claim @totals.outflow == @scenario.outflow_by(@totals.time)
+  claim @totals.spill == @scenario.spill_by(@totals.time)
+  claim @totals.outflow >= 0 and @totals.spill >= 0
+
 pub fn Run.new(take scenario: Scenario) -> Run {
+  claim result.scenario == old scenario and result.totals.time == 0
+
+  proof hydrograph.inflow_is_bounded(scenario.hydrograph, 0)
   storage = scenario.start_storage
   outlet_count = scenario.pond.outlets.size
   var run = Run {
@@ -47,13 +54,18 @@ pub fn Run.peak_level(self) -> Level { @scenario.pond.stages.level_at(@peak_stor
 // Settles each second up to `time`.
 pub fn Run.advance_to(edit self, time: Seconds) {
   require @totals.time <= time <= @scenario.end_time
+  claim @scenario == old @scenario and @totals.time == time
 
   while @totals.time < time { @settle_next_second() }
 }
 
 fn Run.settle_next_second(edit self) {
+  require @totals.time < @scenario.end_time
+  claim @scenario == old @scenario and @totals.time == old @totals.time + 1
+
   before = @totals
   time = before.time + 1
+  proof hydrograph.inflow_never_falls(@scenario.hydrograph, time)
   inflow = @scenario.hydrograph.inflow_by(time)
   settled = @scenario.pond.settle(before.storage + inflow - before.inflow, guess: before.storage)
   @totals = Totals {

@@ -1,5 +1,6 @@
-import ./hydrograph { Reading }
+import ./hydrograph { Hydrograph, Reading }
 import ./outlets { Outlet }
+import ./pond { Pond }
 import ./stages { Stage, Stages }
 import ./units { Flow }
 
