@@ -1,6 +1,8 @@
 // A run of a storm through a pond, a second at a time, with its totals and peaks (R10 to R15).
 import ./hydrograph
+import ./pond { Pond }
 import ./scenario { Scenario }
+import ./stages
 import ./units { Level, Seconds, Volume }
 
 // The storage at a time, and the volumes that have come and gone since time 0, all in mL.
@@ -30,22 +32,38 @@ pub type Run {
   claim @totals.spill == @scenario.spill_by(@totals.time)
   claim @totals.outflow >= 0 and @totals.spill >= 0
 
+  // R12
+  claim @scenario.is_fullest_at(@peak_storage.time, @totals.time)
+  claim @peak_storage.value == @scenario.storage_at(@peak_storage.time)
+
+  // R13
+  claim if @totals.time == 0 {
+    @peak_outflow.value == 0 and @peak_outflow.time == 1
+  } else {
+    @scenario.is_busiest_at(@peak_outflow.time, @totals.time)
+      and @peak_outflow.value == @scenario.leaving_in(@peak_outflow.time)
+  }
+
+  // R14
+  claim @first_flows.size == @scenario.pond.outlets.size
+  claim every i, outlet in @scenario.pond.outlets {
+    @scenario.is_first_above(outlet.level, @first_flows[i], @totals.time)
+  }
+
 pub fn Run.new(take scenario: Scenario) -> Run {
   claim result.scenario == old scenario and result.totals.time == 0
 
   proof hydrograph.inflow_is_bounded(scenario.hydrograph, 0)
   storage = scenario.start_storage
-  outlet_count = scenario.pond.outlets.size
-  var run = Run {
+  var first_flows = List<Seconds?>.filled(scenario.pond.outlets.size, none)
+  note_first_flows(edit first_flows, scenario.pond, storage, 0)
+  Run {
     scenario,
     totals: Totals { time: 0, storage, inflow: 0, outflow: 0, spill: 0 },
     peak_storage: Peak { value: storage, time: 0 },
     peak_outflow: Peak { value: 0, time: 1 },
-    first_flows: List<Seconds?>.filled(outlet_count, none),
+    first_flows,
   }
-
-  run.note_first_flows()
-  run
 }
 
 pub fn Run.level(self) -> Level { @scenario.pond.stages.level_at(@totals.storage) }
@@ -80,13 +98,29 @@ fn Run.settle_next_second(edit self) {
   if leaving > @peak_outflow.value { @peak_outflow = Peak { value: leaving, time } }
   if settled.storage > @peak_storage.value {
     @peak_storage = Peak { value: settled.storage, time }
-    @note_first_flows()  // The level can only pass an outlet for the first time at a new peak.
+
+    // The level can only pass an outlet for the first time at a new peak.
+    note_first_flows(edit @first_flows, @scenario.pond, settled.storage, time)
+  } else {
+    proof stages.level_rises(@scenario.pond.stages, settled.storage, @peak_storage.value)
+    prove @scenario.level_at(time) <= @scenario.level_at(@peak_storage.time)
   }
 }
 
-fn Run.note_first_flows(edit self) {
-  level = @level()
-  for i, outlet in @scenario.pond.outlets {
-    if @first_flows[i] is none and level > outlet.level { @first_flows[i] = @totals.time }
+// Gives `time` to each outlet that's under water at this storage, and has no time yet.
+fn note_first_flows(edit first_flows: List<Seconds?>, pond: Pond, storage: Volume, time: Seconds) {
+  require first_flows.size == pond.outlets.size, storage <= pond.capacity()
+  claim first_flows.size == pond.outlets.size
+  claim every i, outlet in pond.outlets {
+    if (old first_flows)[i] is none and pond.stages.exact_level(storage) > outlet.level {
+      first_flows[i] == time
+    } else {
+      first_flows[i] == (old first_flows)[i]
+    }
+  }
+
+  level = pond.stages.level_at(storage)
+  for i, outlet in pond.outlets {
+    if first_flows[i] is none and level > outlet.level { first_flows[i] = time }
   }
 }

@@ -1,6 +1,5 @@
 import ./hydrograph { Hydrograph, Reading }
 import ./outlets { Outlet }
-import ./pond { Pond }
 import ./stages { Stage, Stages }
 import ./units { Flow }
 

@@ -43,3 +43,34 @@ pub spec fn Scenario.outflow_by(self, time: Int) -> Int {
 pub spec fn Scenario.spill_by(self, time: Int) -> Int {
   if time <= 0 { 0 } else { @spill_by(time - 1) + @spill_in(time) }
 }
+
+// R12: from time 0 to `until`, the storage is greatest at `time`, and is less at any earlier time.
+pub spec fn Scenario.is_fullest_at(self, time: Int, until: Int) -> Bool {
+  0 <= time <= until
+    and every t in 0..=until { @storage_at(t) <= @storage_at(time) }
+    and every t in 0..time { @storage_at(t) < @storage_at(time) }
+}
+
+pub spec fn Scenario.leaving_in(self, time: Int) -> Int { @outflow_in(time) + @spill_in(time) }
+
+// R13: up to `until`, the most leaves in the second that ends at `time`, and less in any earlier
+// one.
+pub spec fn Scenario.is_busiest_at(self, time: Int, until: Int) -> Bool {
+  1 <= time <= until
+    and every t in 1..=until { @leaving_in(t) <= @leaving_in(time) }
+    and every t in 1..time { @leaving_in(t) < @leaving_in(time) }
+}
+
+pub spec fn Scenario.level_at(self, time: Int) -> Int {
+  @pond.stages.exact_level(@storage_at(time))
+}
+
+// R14: `first` is the earliest time up to `until` at which the water is above `level`, if there is
+// one.
+pub spec fn Scenario.is_first_above(self, level: Int, first: Seconds?, until: Int) -> Bool {
+  if first is some(time) {
+    time <= until and @level_at(time) > level and every t in 0..time { @level_at(t) <= level }
+  } else {
+    every t in 0..=until { @level_at(t) <= level }
+  }
+}
