@@ -24,6 +24,12 @@ pub type Run {
   claim @scenario.start_storage + @totals.inflow
     == @totals.outflow + @totals.spill + @totals.storage
 
+  // A pond that spilled is never reported as having had room left.
+  claim if @totals.spill > 0 { @peak_storage.value == @scenario.pond.capacity() }
+
+  // The peak outflow is never too small to account for the water that left.
+  claim @totals.outflow + @totals.spill <= @peak_outflow.value * @totals.time
+
   // R9 to R11, and R15
   claim @totals.time <= @scenario.end_time
   claim @totals.storage == @scenario.storage_at(@totals.time)
@@ -52,6 +58,8 @@ pub type Run {
 
 pub fn Run.new(take scenario: Scenario) -> Run {
   claim result.scenario == old scenario and result.totals.time == 0
+  claim never panics
+  claim terminates
 
   proof hydrograph.inflow_is_bounded(scenario.hydrograph, 0)
   storage = scenario.start_storage
@@ -66,13 +74,37 @@ pub fn Run.new(take scenario: Scenario) -> Run {
   }
 }
 
-pub fn Run.level(self) -> Level { @scenario.pond.stages.level_at(@totals.storage) }
-pub fn Run.peak_level(self) -> Level { @scenario.pond.stages.level_at(@peak_storage.value) }
+pub fn Run.level(self) -> Level {
+  claim result == @scenario.level_at(@totals.time)
+  claim never panics
+
+  @scenario.pond.stages.level_at(@totals.storage)
+}
+
+pub fn Run.peak_level(self) -> Level {
+  claim result == @scenario.level_at(@peak_storage.time)
+  claim never panics
+
+  // The water never stood higher than this, and so an outlet is `never` exactly when it's dry here.
+  claim every time in 0..=@totals.time { @scenario.level_at(time) <= result }
+  claim every i, outlet in @scenario.pond.outlets {
+    (@first_flows[i] is none) == (result <= outlet.level)
+  }
+
+  level = @scenario.pond.stages.level_at(@peak_storage.value)
+  prove every time in 0..=@totals.time { @scenario.level_at(time) <= level } by {
+    stages.level_rises(@scenario.pond.stages, @scenario.storage_at(time), @peak_storage.value)
+  }
+
+  level
+}
 
 // Settles each second up to `time`.
 pub fn Run.advance_to(edit self, time: Seconds) {
   require @totals.time <= time <= @scenario.end_time
   claim @scenario == old @scenario and @totals.time == time
+  claim never panics
+  claim terminates
 
   while @totals.time < time { @settle_next_second() }
 }
@@ -80,10 +112,13 @@ pub fn Run.advance_to(edit self, time: Seconds) {
 fn Run.settle_next_second(edit self) {
   require @totals.time < @scenario.end_time
   claim @scenario == old @scenario and @totals.time == old @totals.time + 1
+  claim never panics
 
   before = @totals
   time = before.time + 1
   proof hydrograph.inflow_never_falls(@scenario.hydrograph, time)
+  proof hydrograph.inflow_is_bounded(@scenario.hydrograph, time)
+  proof hydrograph.inflow_is_bounded(@scenario.hydrograph, before.time)
   inflow = @scenario.hydrograph.inflow_by(time)
   settled = @scenario.pond.settle(before.storage + inflow - before.inflow, guess: before.storage)
   @totals = Totals {
