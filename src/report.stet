@@ -1,4 +1,5 @@
 // The program's output: the table, if it was asked for, and then the summary.
+import ./expected
 import ./routing { Run, Totals }
 import ./scenario { Scenario }
 import ./units { Seconds }
@@ -12,11 +13,28 @@ fn fixed_point(count: Int, places: Size) -> Text {
   "{sign}{count.abs() / unit}.{(count.abs() % unit).zero_pad(places)}"
 }
 
-fn metres(micrometres: Int) -> Text { fixed_point(micrometres, 6) }
-fn cubic_metres(millilitres: Int) -> Text { fixed_point(millilitres, 6) }
-fn litres(millilitres: Int) -> Text { fixed_point(millilitres, 3) }
+fn metres(micrometres: Int) -> Text {
+  claim result == expected.six_decimals(micrometres)
+
+  fixed_point(micrometres, 6)
+}
+
+fn cubic_metres(millilitres: Int) -> Text {
+  claim result == expected.six_decimals(millilitres)
+
+  fixed_point(millilitres, 6)
+}
+
+fn litres(millilitres: Int) -> Text {
+  claim if millilitres >= 0 { result == expected.three_decimals(millilitres) }
+
+  fixed_point(millilitres, 3)
+}
 
 fn table_row(run: Run, previous: Totals) -> Text {
+  proved require previous.are_of(run.scenario)
+  claim result == expected.row(run.scenario, previous.time, run.totals.time)
+
   now = run.totals
   inflow = cubic_metres(now.inflow - previous.inflow)
   outflow = cubic_metres(now.outflow - previous.outflow)
@@ -24,18 +42,56 @@ fn table_row(run: Run, previous: Totals) -> Text {
   "row {now.time} {metres(run.level())} {cubic_metres(now.storage)} {inflow} {outflow} {spill}\n"
 }
 
-fn summary(run: Run) -> Text {
+fn peak_lines(run: Run) -> Text {
+  require run.is_finished()
+  claim result == expected.peak_lines(run.scenario)
+
+  prove run.peak_storage.time == run.scenario.fullest_time(run.scenario.end_time)
+  prove run.peak_outflow.time == run.scenario.busiest_time(run.scenario.end_time)
   var text = ""
   text.add("peak_level {metres(run.peak_level())} {run.peak_storage.time}\n")
   text.add("peak_outflow {litres(run.peak_outflow.value)} {run.peak_outflow.time}\n")
+  text
+}
+
+fn balance_lines(run: Run) -> Text {
+  require run.is_finished()
+  claim result == expected.balance_lines(run.scenario)
+
+  var text = ""
   text.add("start_storage {cubic_metres(run.scenario.start_storage)}\n")
   text.add("inflow {cubic_metres(run.totals.inflow)}\n")
   text.add("outflow {cubic_metres(run.totals.outflow)}\n")
   text.add("spill {cubic_metres(run.totals.spill)}\n")
   text.add("end_storage {cubic_metres(run.totals.storage)}\n")
-  for i, outlet in run.scenario.pond.outlets {
-    first = if run.first_flows[i] is some(time) { "{time}" } else { "never" }
-    text.add("outlet {outlet.name} {first} {litres(outlet.rated_flow(run.peak_level()))}\n")
+  text
+}
+
+fn outlet_line(run: Run, i: Size) -> Text {
+  require run.is_finished(), i < run.scenario.pond.outlets.size
+  claim result == expected.outlet_line(run.scenario, run.scenario.pond.outlets[i])
+
+  outlet = run.scenario.pond.outlets[i]
+  prove run.peak_storage.time == run.scenario.fullest_time(run.scenario.end_time)
+  prove run.first_flows[i] == run.scenario.first_time_above(outlet.level, run.scenario.end_time)
+  first = if run.first_flows[i] is some(time) { "{time}" } else { "never" }
+  "outlet {outlet.name} {first} {litres(outlet.rated_flow(run.peak_level()))}\n"
+}
+
+fn summary(run: Run) -> Text {
+  require run.is_finished()
+  claim result == expected.summary(run.scenario)
+
+  var text = peak_lines(run) + balance_lines(run)
+  for i in 0..run.scenario.pond.outlets.size {
+    invariant text
+      == expected.peak_lines(run.scenario)
+        + expected.balance_lines(run.scenario)
+        + run.scenario.pond.outlets[..i].flat_map(
+          outlet => expected.outlet_line(run.scenario, outlet)
+        )
+
+    text.add(outlet_line(run, i))
   }
 
   text

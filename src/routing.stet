@@ -8,6 +8,14 @@ import ./units { Level, Seconds, Volume }
 // The storage at a time, and the volumes that have come and gone since time 0, all in mL.
 pub data Totals { time: Seconds, storage: Volume, inflow: Int, outflow: Int, spill: Int }
 
+// R9 to R11, and R15
+pub spec fn Totals.are_of(self, scenario: Scenario) -> Bool {
+  @storage == scenario.storage_at(@time)
+    and @inflow == scenario.hydrograph.exact_inflow(@time)
+    and @outflow == scenario.outflow_by(@time)
+    and @spill == scenario.spill_by(@time)
+}
+
 // The greatest value so far, and the earliest time that had it.
 pub data Peak { value: Int, time: Seconds }
 
@@ -30,12 +38,7 @@ pub type Run {
   // The peak outflow is never too small to account for the water that left.
   claim @totals.outflow + @totals.spill <= @peak_outflow.value * @totals.time
 
-  // R9 to R11, and R15
-  claim @totals.time <= @scenario.end_time
-  claim @totals.storage == @scenario.storage_at(@totals.time)
-  claim @totals.inflow == @scenario.hydrograph.exact_inflow(@totals.time)
-  claim @totals.outflow == @scenario.outflow_by(@totals.time)
-  claim @totals.spill == @scenario.spill_by(@totals.time)
+  claim @totals.time <= @scenario.end_time and @totals.are_of(@scenario)
   claim @totals.outflow >= 0 and @totals.spill >= 0
 
   // R12
@@ -73,6 +76,8 @@ pub fn Run.new(take scenario: Scenario) -> Run {
     first_flows,
   }
 }
+
+pub fn Run.is_finished(self) -> Bool { @totals.time == @scenario.end_time }
 
 pub fn Run.level(self) -> Level {
   claim result == @scenario.level_at(@totals.time)

@@ -6,7 +6,7 @@ import ./units { Seconds, Volume }
 
 // Everything that a run needs.
 pub data Scenario { pond: Pond, start_storage: Volume, hydrograph: Hydrograph, end_time: Seconds }
-  where start_storage <= pond.capacity()
+  where start_storage <= pond.capacity(), end_time >= hydrograph.last_time()
 
 // R9: the inflow of the second that ends at `time`.
 pub spec fn Scenario.inflow_in(self, time: Int) -> Int {
@@ -67,10 +67,37 @@ pub spec fn Scenario.level_at(self, time: Int) -> Int {
 
 // R14: `first` is the earliest time up to `until` at which the water is above `level`, if there is
 // one.
-pub spec fn Scenario.is_first_above(self, level: Int, first: Seconds?, until: Int) -> Bool {
+pub spec fn Scenario.is_first_above(self, level: Int, first: Int?, until: Int) -> Bool {
   if first is some(time) {
-    time <= until and @level_at(time) > level and every t in 0..time { @level_at(t) <= level }
+    0 <= time <= until and @level_at(time) > level and every t in 0..time { @level_at(t) <= level }
   } else {
     every t in 0..=until { @level_at(t) <= level }
   }
+}
+
+// The next three find the times that R12 to R14 describe.
+pub spec fn Scenario.fullest_time(self, until: Int) -> Int {
+  require until >= 0
+  claim @is_fullest_at(result, until)
+
+  if until == 0 { return 0 }
+  earlier = @fullest_time(until - 1)
+  if @storage_at(until) > @storage_at(earlier) { until } else { earlier }
+}
+
+pub spec fn Scenario.busiest_time(self, until: Int) -> Int {
+  require until >= 1
+  claim @is_busiest_at(result, until)
+
+  if until == 1 { return 1 }
+  earlier = @busiest_time(until - 1)
+  if @leaving_in(until) > @leaving_in(earlier) { until } else { earlier }
+}
+
+pub spec fn Scenario.first_time_above(self, level: Int, until: Int) -> Int? {
+  claim @is_first_above(level, result, until)
+
+  if until < 0 { return none }
+  if @first_time_above(level, until - 1) is some(earlier) { return earlier }
+  if @level_at(until) > level { until } else { none }
 }
