@@ -58,3 +58,22 @@ pub spec fn summary(scenario: Scenario) -> [u8] {
     + balance_lines(scenario)
     + scenario.pond.outlets.flat_map(outlet => outlet_line(scenario, outlet))
 }
+
+// A row for each multiple of `step` before `time`, and then one for `time`.
+pub spec fn rows(scenario: Scenario, step: Int, time: Int) -> [u8] {
+  require step >= 1
+  decreases time
+
+  if time <= 0 { return row(scenario, 0, 0) }
+  previous = (time - 1) / step * step
+  rows(scenario, step, previous) + row(scenario, previous, time)
+}
+
+// The summary is the same whatever the step (P7).
+pub spec fn output(scenario: Scenario, step: Int?) -> [u8] {
+  if step is some(interval) and interval >= 1 {
+    rows(scenario, interval, scenario.end_time) + summary(scenario)
+  } else {
+    summary(scenario)
+  }
+}

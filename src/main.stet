@@ -8,10 +8,8 @@ import ./fields { Rejection }
 import ./hydrograph_file { HydrographFile }
 import ./input { read_lines }
 import ./pond_file { PondFile }
-import ./report { Step, write_report }
+import ./report { print_report }
 import ./scenario { Scenario }
-
-const output_chunk_bytes = 65_536
 
 data Failure { exit_code: u8, word: Text, detail: Text }
 
@@ -43,20 +41,6 @@ fn read_scenario(given: Arguments) -> Scenario {
   })
 
   Scenario { pond, start_storage, hydrograph, end_time }
-}
-
-// `io.with_stdout` would buffer this too, but it chooses its own exit code when output is lost.
-fn print_report(take scenario: Scenario, step: Step?) {
-  var pending = ""
-  write_report(scenario, step, text => {
-    pending.add(text)
-    if pending.size >= output_chunk_bytes {
-      io.write_stdout(pending)
-      pending.clear()
-    }
-  })
-
-  io.write_stdout(pending)
 }
 
 fn run() {

@@ -1,8 +1,11 @@
 // The program's output: the table, if it was asked for, and then the summary.
+import io
 import ./expected
 import ./routing { Run, Totals }
 import ./scenario { Scenario }
 import ./units { Seconds }
+
+const output_chunk_bytes = 65_536
 
 pub type Step = Seconds where it >= 1
 
@@ -97,20 +100,34 @@ fn summary(run: Run) -> Text {
   text
 }
 
-// Routes the storm, and passes the output to `write` as it's made, since a table can be long.
-pub fn write_report<E>(take scenario: Scenario, step: Step?, write: fn(Str) fails E) {
+// Routes the storm, and prints the output as it's made, since a table can be long. `io.with_stdout`
+// would buffer it too, but chooses its own exit code when output is lost.
+pub fn print_report(take scenario: Scenario, step: Step?) {
+  claim if succeeds { io.printed() == expected.output(old scenario, step) }
+
   end_time = scenario.end_time
-  var run = Run(scenario)
+  var run = Run(scenario), pending = ""
   if step is some(interval) {
-    write(table_row(run, run.totals))
+    pending.add(table_row(run, run.totals))
     while run.totals.time < end_time {
+      invariant run.scenario == old scenario
+      invariant run.totals.time == end_time or run.totals.time % interval == 0
+      invariant io.printed() is some(printed)
+        and printed + pending.bytes == expected.rows(run.scenario, interval, run.totals.time)
+
       previous = run.totals
       run.advance_to(min(previous.time + interval, end_time))
-      write(table_row(run, previous))
+      prove previous.time == (run.totals.time - 1) / interval * interval
+      pending.add(table_row(run, previous))
+      if pending.size >= output_chunk_bytes {
+        io.write_stdout(pending)
+        pending.clear()
+      }
     }
   } else {
     run.advance_to(end_time)
   }
 
-  write(summary(run))
+  pending.add(summary(run))
+  io.write_stdout(pending)
 }

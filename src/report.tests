@@ -1,3 +1,4 @@
+import system { FakeStdout }
 import ./hydrograph { Hydrograph, Reading }
 import ./outlets { Outlet }
 import ./pond { Pond }
@@ -17,13 +18,12 @@ fn report(step: Step?) -> Text {
   weir = Outlet { name: "top", level: 5000, shape: :weir(1000), coefficient: 1000 }
   hydrograph = Hydrograph([Reading { time: 0, flow: 1000 }, Reading { time: 3, flow: 1000 }])
   pond = Pond { stages: Stages { rows }, outlets: [weir] }
-  var output = ""
-  write_report(
-    Scenario { pond, start_storage: 0, hydrograph, end_time: 3 },
-    step,
-    text => output.add(text),
-  )
-  output
+  var stdout = FakeStdout()
+  with Stdout = edit stdout {
+    print_report(Scenario { pond, start_storage: 0, hydrograph, end_time: 3 }, step)
+  }
+
+  stdout.out.utf8_lossy()
 }
 
 const expected_summary = """
