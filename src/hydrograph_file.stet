@@ -25,6 +25,11 @@ pub fn HydrographFile.add_line(edit self, fields: [[u8]]) {
 
 // Returns the hydrograph, and the time at which a run with this tail ends.
 pub fn HydrographFile.finish(self, tail: Seconds) -> (Hydrograph, Seconds) {
+  // R10
+  claim if succeeds {
+    result.1 == result.0.readings[result.0.readings.size - 1].time + tail
+  }
+
   if @rows.size < 2 { fail Rejection { problem: :incomplete } }
   {
     hydrograph = Hydrograph(@rows.map(row => Reading {

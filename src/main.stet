@@ -4,6 +4,7 @@
 import io
 import system { Setting }
 import ./arguments { Arguments, UsageError, synopsis }
+import ./expected
 import ./fields { Rejection }
 import ./hydrograph_file { HydrographFile }
 import ./input { read_lines }
@@ -54,7 +55,22 @@ fn run() {
   }
 }
 
-fn main() -> u8 {
+// The list is the spec's Reach: no clock, randomness or network, and no file is changed.
+fn main() -> u8 uses Env.args, files.read, Stdin, Stdout, Log {
+  // A run that exits with 0 has printed all that the spec asks for the input it read, and no more.
+  claim if result == 0 {
+    any read_scenario(given) returned scenario {
+      io.printed() == expected.output(scenario, given.step)
+    }
+  }
+
+  // Bad input gives no results, and good input fails only if the output can't be written.
+  claim before io.write_stdout(_) { read_scenario returned _ }
+  claim never uses Stdout except [io.write_stdout]
+  claim if read_scenario returned _ {
+    result == if io.write_stdout failed _ { 5 } else { 0 }
+  }
+
   run() catch e {
     return io.report(e.exit_code, "pondroute: {system.unquoted_line("{e.word}: {e.detail}")}")
   }

@@ -99,6 +99,21 @@ pub fn PondFile.add_line(edit self, line_number: Int, fields: [[u8]]) {
 
 // Returns the pond, and the volume that it starts with.
 pub fn PondFile.finish(self) -> (Pond, Volume) {
+  claim if succeeds {
+    result.0.stages.rows == @rows and result.0.outlets == @outlets
+  }
+
+  // R4
+  claim if succeeds {
+    (stages, start) = (result.0.stages, result.1)
+    if @start_level is some(level) {
+      stages.exact_level(start) >= level
+        and every volume in 0..start { stages.exact_level(volume) < level }
+    } else {
+      start == 0
+    }
+  }
+
   if @rows.size < 2 { fail Rejection { problem: :incomplete } }
   stages = Stages { rows: @rows }
   if @placements.first_where(placement => not placement.is_within(stages)) is some(outside) {
