@@ -1,6 +1,6 @@
 // These tests run the real main on a simulated machine.
 import server/scenarios { CommandResult, run_command, start_command }
-import ./model { Case, Drawn }
+import ./model { Case, Drawn, WideDrawn }
 
 // Runs the program where p.txt holds `pond`, and h.txt holds `hydrograph`.
 fn expect_run(
@@ -203,6 +203,28 @@ test "the whole output matches the model's" (drawn: Drawn, step: ShortStep?) wit
   expect output_for(drawn.case(), step) == drawn.case().expected_output(step)
 }
 
+test "the output matches the model's, out to the limits" (drawn: WideDrawn, step: ShortStep?)
+    with scenarios {
+  case = drawn.case()
+  expect output_for(case, step) == case.expected_output(step)
+}
+
+// Generated counts lean small, so these are fixed. The counts at the end keep the generator honest.
+test "ponds with the most rows and outlets match the model" with scenarios {
+  set_time_limit(120s)
+  var spilled = 0, drained_below_bank = 0, huge = 0
+  for seed in 0..40 {
+    case = WideDrawn { seed: u64(seed), stages: 1000, outlets: 50, readings: 8 }.case()
+    output = output_for(case, 1)
+    expect output == case.expected_output(1)
+    if total(output, "spill") > 0 { spilled += 1 }
+    if total(output, "spill") == 0 and total(output, "outflow") > 0 { drained_below_bank += 1 }
+    if total(output, "end_storage") > 10_000_000_000_000 { huge += 1 }
+  }
+
+  expect spilled >= 3 and drained_below_bank >= 3 and huge >= 3
+}
+
 // Reads a printed volume as mL.
 fn millilitres(word: Str) -> Int {
   word.replace(".", "").to_int() else panic("{word} isn't a number")
@@ -239,16 +261,16 @@ test "P7: the step doesn't change the summary" (drawn: Drawn, step: ShortStep) w
   expect summary_of(output_for(drawn.case(), step)) == output_for(drawn.case(), none)
 }
 
-test "P7: a row on the line between its neighbours doesn't change the summary" (
-  drawn: Drawn,
+// Splits one of the storm's segments. Its flows have to be multiples of the two parts' sum.
+fn expect_extra_row_changes_nothing(
+  take case: Case,
   choice: u8,
-  parts_before: ShortStep,
-  parts_after: ShortStep,
-) with scenarios {
-  // Scaling every time and flow by `parts` puts a whole point at each part of a segment.
+  parts_before: Int,
+  parts_after: Int,
+) {
+  // Scaling every time by `parts` puts a whole point at each part of a segment.
   parts = parts_before + parts_after
-  var case = drawn.case()
-  case.readings = case.readings.map(((time, flow)) => (time * parts, flow * parts))
+  case.readings = case.readings.map(((time, flow)) => (time * parts, flow))
   expected = output_for(case, none)
 
   at = 1 + choice % (case.readings.size - 1)
@@ -259,4 +281,26 @@ test "P7: a row on the line between its neighbours doesn't change the summary" (
     (t0 + (t1 - t0) / parts * parts_before, q0 + (q1 - q0) / parts * parts_before),
   )
   expect output_for(case, none) == expected
+}
+
+test "P7: a row on the line between its neighbours doesn't change the summary" (
+  drawn: Drawn,
+  choice: u8,
+  parts_before: ShortStep,
+  parts_after: ShortStep,
+) with scenarios {
+  var case = drawn.case()
+  for edit reading in case.readings { reading.1 *= parts_before + parts_after }
+  expect_extra_row_changes_nothing(case, choice, parts_before, parts_after)
+}
+
+test "P7: nor does it out to the limits" (
+  drawn: WideDrawn,
+  choice: u8,
+  parts_before: ShortStep,
+  parts_after: ShortStep,
+) with scenarios {
+  var case = drawn.case()
+  for edit reading in case.readings { reading.1 -= reading.1 % (parts_before + parts_after) }
+  expect_extra_row_changes_nothing(case, choice, parts_before, parts_after)
 }

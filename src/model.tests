@@ -1,6 +1,7 @@
 // Generated ponds and storms, and a slow model of what the program should print for them. The model
 // is written from SPEC.md, in big integers, and shares no code with the program.
 import big { Integer }
+import random { Rng }
 
 // A number from 1 to 999,000, whose size varies widely so that ponds may fill, drain or do neither.
 data Amount { digits: Digits, zeros: Zeros }
@@ -65,6 +66,65 @@ pub fn Drawn.case(self) -> Case {
 
   start = @start_height.map(height => floor + depth_mm * height / 255 * 1000)
   Case { stages, outlets, start, readings, tail: @tail else 0 }
+}
+
+type StageCount = Int where 2 <= it <= 1000
+type OutletCount = Int where 0 <= it <= 50
+type ReadingCount = Int where 2 <= it <= 8
+
+// What a test generates to reach the limits on rows, outlets, levels, volumes and flows.
+pub data WideDrawn { seed: u64, stages: StageCount, outlets: OutletCount, readings: ReadingCount }
+
+// A number from `low` to `high`. Each end is likely, and so is every size in between.
+fn any_size(edit rng: Rng, low: Int, high: Int) -> Int {
+  match rng.below(6) {
+    0 => low
+    1 => high
+    2 => low + rng.below(high - low + 1)
+    else => low + rng.below(min(high - low, 10.pow(1 + rng.below(12))) + 1)
+  }
+}
+
+// Returns `count` rising numbers, of which the first is `low` and the last is `high`.
+fn rising(edit rng: Rng, count: Int, low: Int, high: Int) -> List<Int> {
+  spare = high - low - (count - 1)
+  var offsets: List<Int> = [0, spare]
+  for _ in 2..count { offsets.push(any_size(edit rng, 0, spare)) }
+  offsets.sort()
+  List.filled_by(count, i => low + i + offsets[i])
+}
+
+pub fn WideDrawn.case(self) -> Case {
+  var rng = random.new(@seed)
+
+  // The files give levels in mm and volumes in L.
+  floor = any_size(edit rng, -1_000_000, 10_000_001 - @stages)
+  bank = any_size(edit rng, floor + @stages - 1, 10_000_000)
+  capacity = any_size(edit rng, @stages - 1, 100_000_000_000)
+  levels = rising(edit rng, @stages, floor, bank)
+  litres = rising(edit rng, @stages, 0, capacity)
+  stages = List.filled_by(@stages, i => (levels[i] * 1000, litres[i] * 1000))
+
+  // If each outlet could be any size, one of fifty would nearly always keep the pond empty.
+  largest = any_size(edit rng, 1, 100_000_000)
+  var outlets = List<CaseOutlet>()
+  for _ in 0..@outlets {
+    is_weir = rng.below(2) == 0
+    outlets.push(CaseOutlet {
+      is_weir,
+      level: (bank - any_size(edit rng, 1, bank - floor)) * 1000,
+      size: any_size(edit rng, 1, if is_weir { largest.ceil_div(100) } else { largest }),
+      coefficient: any_size(edit rng, 1, 5000),
+    })
+  }
+
+  var readings = List<(Int, Int)>()
+  for time in rising(edit rng, @readings, 0, @readings + rng.below(8)) {
+    readings.push((time, any_size(edit rng, 0, 1_000_000_000)))
+  }
+
+  start: Int? = if rng.below(4) == 0 { none } else { any_size(edit rng, floor, bank) * 1000 }
+  Case { stages, outlets, start, readings, tail: rng.below(4) }
 }
 
 fn decimals(count: Int, places: Int) -> Text {
@@ -149,7 +209,10 @@ fn CaseOutlet.flow(self, level: Int) -> Int {
 }
 
 // R8
-fn Case.flow(self, v: Int) -> Int { @outlets.sum(outlet => outlet.flow(@level(v))) }
+fn Case.flow(self, v: Int) -> Int {
+  level = @level(v)
+  @outlets.sum(outlet => outlet.flow(level))
+}
 
 // R9
 fn Case.arrived(self, t: Int) -> Int {
