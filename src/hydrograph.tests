@@ -1,3 +1,5 @@
+import ./model { Case }
+
 fn hydrograph_of(rows: [(Seconds, Flow)]) -> Hydrograph {
   Hydrograph(rows.map(((time, flow)) => Reading { time, flow }))
 }
@@ -35,4 +37,18 @@ test "a second's inflow is between the flows at its segment's ends" (
     inflow = hydrograph.inflow_by(time) - hydrograph.inflow_by(time - 1)
     expect min(other, flows[1]) <= inflow <= max(other, flows[1])
   }
+}
+
+type LongGap = Int where 1 <= it <= 201_600
+
+test "the inflow matches the model's, over segments of days" (
+  first_flow: Flow,
+  later: [(LongGap, Flow); 3],
+  time: Seconds,
+) {
+  var rows: List<(Seconds, Flow)> = [(0, first_flow)]
+  for (gap, flow) in later { rows.push((rows[rows.size - 1].0 + gap, flow)) }
+  readings = rows.map(((at, flow)) => (Int(at), Int(flow)))
+  case = Case { stages: [], outlets: [], start: none, readings, tail: 0 }
+  expect hydrograph_of(rows).inflow_by(time) == case.arrived(time)
 }

@@ -1,6 +1,7 @@
 // These tests run the real main on a simulated machine.
 import server/scenarios { CommandResult, run_command, start_command }
-import ./model { Case, Drawn, WideDrawn }
+import ./report { Step }
+import ./model { Case, Drawn, WideDrawn, ordinary_case }
 
 // Runs the program where p.txt holds `pond`, and h.txt holds `hydrograph`.
 fn expect_run(
@@ -187,7 +188,7 @@ test "output that can't be written is a failure" with scenarios {
 type ShortStep = Int where 1 <= it <= 7
 
 // Returns what the program prints for a valid input.
-fn output_for(case: Case, step: ShortStep?) -> Text {
+fn output_for(case: Case, step: Step?) -> Text {
   options = if step is some(n) { "--step {n}" } else { "" }
   var output = ""
   scenarios.run(main, autostart: false, files: [("p.txt", case.pond_text())], () => {
@@ -223,6 +224,29 @@ test "ponds with the most rows and outlets match the model" with scenarios {
   }
 
   expect spilled >= 3 and drained_below_bank >= 3 and huge >= 3
+}
+
+// Compares line by line, so that a failure shows the first second that's wrong.
+fn expect_model_output(case: Case, step: Step) -> Text {
+  output = output_for(case, step)
+  model_output = case.expected_output(step)
+  (lines, model_lines) = (output.lines(), model_output.lines())
+  for i in 0..min(lines.size, model_lines.size) { expect lines[i] == model_lines[i] }
+  expect output == model_output
+  output
+}
+
+test "a storm of hours that the orifices can carry matches the model" with scenarios {
+  set_time_limit(120s)
+  output = expect_model_output(ordinary_case(900_007, start: none, tail: 3600), step: 900)
+  expect total(output, "spill") == 0 and output.ends_with("outlet o2 never 0.000\n")
+}
+
+// This table is also long enough to be written in many pieces.
+test "a storm of hours that tops the bank matches the model in every second" with scenarios {
+  set_time_limit(120s)
+  output = expect_model_output(ordinary_case(4_200_013, start: 101_650_000, tail: 3600), step: 1)
+  expect total(output, "spill") > 0 and not output.contains("never")
 }
 
 // Reads a printed volume as mL.

@@ -127,6 +127,37 @@ pub fn WideDrawn.case(self) -> Case {
   Case { stages, outlets, start, readings, tail: rng.below(4) }
 }
 
+// A pond such as an engineer would draw: 2.4 m deep, holding 4,980 m³, with two orifices and an
+// overflow weir. The storm lasts three hours, has two bursts, and peaks at `peak_flow` mL/s.
+pub fn ordinary_case(peak_flow: Int, start: Int?, tail: Int) -> Case {
+  cubic_metres = [0, 310, 705, 1190, 1765, 2430, 3185, 4035, 4980]
+  percents = [
+    (0, 0),
+    (600, 4),
+    (1500, 17),
+    (2100, 58),
+    (2417, 100),
+    (3000, 71),
+    (4200, 23),
+    (5400, 12),
+    (6311, 49),
+    (7200, 30),
+    (9000, 6),
+    (10_800, 0),
+  ]
+  Case {
+    stages: List.filled_by(9, i => (101_200_000 + i * 300_000, cubic_metres[i] * 1_000_000)),
+    outlets: [
+      CaseOutlet { is_weir: false, level: 101_275_000, size: 17_671, coefficient: 610 },
+      CaseOutlet { is_weir: false, level: 102_150_000, size: 70_686, coefficient: 620 },
+      CaseOutlet { is_weir: true, level: 103_250_000, size: 2500, coefficient: 1705 },
+    ],
+    start,
+    readings: percents.map(((time, percent)) => (time, peak_flow * percent / 100)),
+    tail,
+  }
+}
+
 fn decimals(count: Int, places: Int) -> Text {
   digits = count.abs().zero_pad(places + 1)
   point = digits.size - places
@@ -215,14 +246,15 @@ fn Case.flow(self, v: Int) -> Int {
 }
 
 // R9
-fn Case.arrived(self, t: Int) -> Int {
+pub fn Case.arrived(self, t: Int) -> Int {
   var p = 0
   for i in 1..@readings.size {
     (t0, q0) = @readings[i - 1]
     (t1, q1) = @readings[i]
     (d, s) = (t1 - t0, t - t0)
     if t < t1 {
-      return (p * d + 2 * q0 * s * d + (q1 - q0) * s * s).floor_div(2 * d)
+      total = product([p, d]).add(product([2, q0, s, d])).add(product([q1 - q0, s, s]))
+      return small(quotient(total, 2 * d))
     }
 
     p += (q0 + q1) * d
