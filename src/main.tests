@@ -1,5 +1,7 @@
 // These tests run the real main on a simulated machine.
+import random
 import server/scenarios { CommandResult, run_command, start_command }
+import ./input_model { interleaved, laid_out, lines_of, respell_numbers }
 import ./report { Step }
 import ./model { Case, Drawn, WideDrawn, ordinary_case }
 
@@ -247,6 +249,19 @@ test "a storm of hours that tops the bank matches the model in every second" wit
   set_time_limit(120s)
   output = expect_model_output(ordinary_case(4_200_013, start: 101_650_000, tail: 3600), step: 1)
   expect total(output, "spill") > 0 and not output.contains("never")
+}
+
+test "the layout of the files doesn't change the output" (drawn: Drawn, seed: u64) with scenarios {
+  var rng = random.new(seed)
+  case = drawn.case()
+  var pond = interleaved(edit rng, lines_of(case.pond_text()))
+  var storm = lines_of(case.hydrograph_text())
+  respell_numbers(edit rng, edit pond)
+  respell_numbers(edit rng, edit storm)
+  pond_text = laid_out(edit rng, pond)
+  storm_text = laid_out(edit rng, storm)
+  expected = CommandResult { stdout: case.expected_output(none) }
+  expect_run("p.txt --tail {case.tail} h.txt", pond_text, storm_text, expected)
 }
 
 // Reads a printed volume as mL.

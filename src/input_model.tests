@@ -1,0 +1,57 @@
+// Valid files laid out in every way that the spec allows.
+import random { Rng }
+
+// A file, as the fields of each line.
+pub type Lines = List<List<Text>>
+
+pub fn lines_of(text: Str) -> Lines { text.lines().map(line => line.words().map(word => "{word}")) }
+
+fn one_of(edit rng: Rng, choices: [Str]) -> Text { "{choices[rng.below(choices.size)]}" }
+
+// Writes the same number with more zeros in front, or fewer behind.
+fn respelled(edit rng: Rng, field: Str) -> Text {
+  sign = if field.starts_with("-") { "-" } else { "" }
+  var digits = "{field[sign.size..]}"
+  if digits.is_empty() or not digits[0].is_digit() { return field }
+  if digits.has('.') {
+    while digits.ends_with("0") and rng.below(4) > 0 { digits.truncate(digits.size - 1) }
+    if digits.ends_with(".") { digits.truncate(digits.size - 1) }
+  }
+
+  "{sign}{one_of(edit rng, ["", "", "0", "0000000000000000000000000"])}{digits}"
+}
+
+pub fn respell_numbers(edit rng: Rng, edit lines: Lines) {
+  for edit line in lines {
+    for edit field in line { field = respelled(edit rng, field) }
+  }
+}
+
+// Mixes the stage rows in among the other lines, and keeps the order within each.
+pub fn interleaved(edit rng: Rng, lines: Lines) -> Lines {
+  var mixed = lines.filter(line => line[0] == "stage"), at = 0
+  for line in lines.filter(each => each[0] != "stage") {
+    at += rng.below(mixed.size - at + 1)
+    mixed.insert(at, line)
+    at += 1
+  }
+
+  mixed
+}
+
+// Joins the fields with any blanks, line ends, comments and empty lines.
+pub fn laid_out(edit rng: Rng, lines: Lines) -> Text {
+  var text = ""
+  for i, line in lines {
+    while rng.below(4) == 0 {
+      text.add(one_of(edit rng, ["\n", "\r\n", " \t\n", "#\n", "\t# stage 0 0\r\n", "#0 1\n"]))
+    }
+
+    text.add(one_of(edit rng, ["", "", " ", "\t "]))
+    text.add(line.join(one_of(edit rng, [" ", "\t", "  \t "])))
+    text.add(one_of(edit rng, ["", "", " ", " \t"]))
+    if i < lines.size - 1 or rng.below(2) == 0 { text.add(one_of(edit rng, ["\n", "\r\n"])) }
+  }
+
+  text
+}
