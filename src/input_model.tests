@@ -1,4 +1,4 @@
-// Valid files laid out in every way that the spec allows.
+// Generated input files: laid out in every way that the spec allows, and damaged as a user might.
 import random { Rng }
 
 // A file, as the fields of each line.
@@ -54,4 +54,36 @@ pub fn laid_out(edit rng: Rng, lines: Lines) -> Text {
   }
 
   text
+}
+
+// Fields that are wrong, or are at a limit or just past one, in at least one place on a line.
+const odd_fields = """
+  x é 1. .5 1.0000 +1 1e3 - --1 #  stage start weir orifice Weir o0 O0 a.b
+  0 -0 -1 1 2 0.001 0.5 -0.001 5 5.001 1000 1000.001 -1000 -1000.001 10000 10000.001 604801
+  1000000 1000000.001 100000000 100000001 100000000.001
+  99999999999999999999999999 -99999999999999999999999999
+  nnnnnnnnnnnnnnnnnnnnnnnnnnnnnnnn nnnnnnnnnnnnnnnnnnnnnnnnnnnnnnnnn
+  """
+
+// Makes one change, which may well leave the file valid.
+pub fn damage(edit rng: Rng, edit lines: Lines) {
+  if lines.is_empty() { return }
+  (at, other) = (rng.below(lines.size), rng.below(lines.size))
+  column = rng.below(lines[at].size)
+  odd = odd_fields.words().list()
+  match rng.below(12) {
+    0 => _ = lines.remove(at)
+    1 => lines.swap(at, other)
+    2 | 3 => {
+      line = copy lines[at]
+      lines.insert(other, line)
+    }
+    4 => lines[at].push("1")
+    5 => if lines[at].size > 1 { _ = lines[at].remove(column) }
+    6 | 7 => if lines[other].get(column) is some(field) { lines[at][column] = "{field}" }
+    8 => for edit field in lines[at][1..] {
+      if rng.below(2) == 0 { field = one_of(edit rng, odd) }
+    }
+    else => lines[at][column] = one_of(edit rng, odd)
+  }
 }

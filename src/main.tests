@@ -1,7 +1,8 @@
 // These tests run the real main on a simulated machine.
 import random
 import server/scenarios { CommandResult, run_command, start_command }
-import ./input_model { interleaved, laid_out, lines_of, respell_numbers }
+import ./input_model { damage, interleaved, laid_out, lines_of, respell_numbers }
+import ./refusal_model { first_failure }
 import ./report { Step }
 import ./model { Case, Drawn, WideDrawn, ordinary_case }
 
@@ -262,6 +263,55 @@ test "the layout of the files doesn't change the output" (drawn: Drawn, seed: u6
   storm_text = laid_out(edit rng, storm)
   expected = CommandResult { stdout: case.expected_output(none) }
   expect_run("p.txt --tail {case.tail} h.txt", pond_text, storm_text, expected)
+}
+
+type Damages = Int where 0 <= it <= 6
+
+// Returns the failure's word, or "ok".
+fn expect_model_verdict(case: Case, seed: u64, to_pond: Damages, to_storm: Damages) -> Text {
+  var rng = random.new(seed)
+  var pond = interleaved(edit rng, lines_of(case.pond_text()))
+  var storm = lines_of(case.hydrograph_text())
+  for _ in 0..to_pond { damage(edit rng, edit pond) }
+  for _ in 0..to_storm { damage(edit rng, edit storm) }
+  pond_text = laid_out(edit rng, pond)
+  storm_text = laid_out(edit rng, storm)
+  expected = first_failure(pond_text, storm_text, case.tail)
+  scenarios.run(
+    main,
+    autostart: false,
+    files: [("p.txt", pond_text), ("h.txt", storm_text)],
+    () => {
+      result = run_command("--tail {case.tail} p.txt h.txt")
+      if expected is some(message) {
+        expect result == refusal(4, message)
+      } else {
+        expect result.exit_code == 0 and result.stderr == ""
+      }
+    },
+  )
+
+  expected?.cut(':').0 else "ok"
+}
+
+test "damaged files fail as the model says, or not at all" (
+  drawn: Drawn,
+  seed: u64,
+  to_pond: Damages,
+  to_storm: Damages,
+) with scenarios {
+  _ = expect_model_verdict(drawn.case(), seed, to_pond, to_storm)
+}
+
+test "damage to a pond with several rows and outlets reaches every verdict" with scenarios {
+  set_time_limit(120s)
+  var verdicts = Set<Text>()
+  for seed in 0..1500 {
+    case = WideDrawn { seed: u64(seed), stages: 2 + seed % 4, outlets: 3, readings: 3 }.case()
+    verdicts.add(expect_model_verdict(case, u64(seed), seed % 5, seed % 3))
+  }
+
+  expect verdicts == Set.of(["ok", "malformed", "range", "repeat", "order", "incomplete"])
 }
 
 // Reads a printed volume as mL.

@@ -1,0 +1,129 @@
+// A model of which failure two files should get. It's written from SPEC.md and NOTES.md, and shares
+// no code with the program. It leaves out the limits on how many rows and outlets there may be.
+
+// The limits are in thousandths of the unit that the file uses.
+table Kind    | has_sign: Bool | has_point: Bool | least: Int | most: Int {
+  name        | false          | false           | 0          | 0
+  level       | true           | true            | -1_000_000 | 10_000_000
+  volume      | false          | true            | 0          | 100_000_000_000
+  area        | false          | false           | 1000       | 100_000_000_000
+  length      | false          | true            | 1          | 1_000_000
+  coefficient | false          | true            | 1          | 5000
+  time        | false          | false           | 0          | 0
+  flow        | false          | true            | 0          | 1_000_000_000
+}
+
+data Refused { word: Text, line: Int? = none }
+
+fn is_digits(text: Str) -> Bool { text.size > 0 and text.bytes.all(c => '0' <= c <= '9') }
+
+// Returns a number in thousandths, or 0 for a name, or none if the field is malformed.
+fn value_of(field: Str, kind: Kind) -> i128? {
+  if kind is :name {
+    is_name =
+      field.size <= 32 and field.bytes.all(c => c.is_letter() or c.is_digit() or "_-".has(c))
+    return if is_name { 0 } else { none }
+  }
+
+  is_negative = kind.has_sign and field.starts_with("-")
+  parts = field[Int(is_negative)..].split('.').list()
+  fraction = if parts.size == 2 and kind.has_point { parts[1] } else { "" }
+  if not parts.all(part => is_digits(part)) or fraction.size > 3 { return none }
+  if parts.size > 1 and fraction == "" { return none }
+
+  var value = i128(0)
+  for digit in "{parts[0]}{fraction.pad_end(3, '0')}".bytes {
+    value = value * 10 + Int(digit - '0')
+  }
+
+  if is_negative { -value } else { value }
+}
+
+fn values_of(fields: [Str], kinds: [Kind], line: Int) -> List<i128> {
+  if fields.size != kinds.size { fail Refused { word: "malformed", line } }
+  var values = List<i128>()
+  for i, kind in kinds {
+    value = value_of(fields[i], kind) else fail Refused { word: "malformed", line }
+    values.push(value)
+  }
+
+  for i, kind in kinds {
+    if kind is not :time and not (kind.least <= values[i] <= kind.most) {
+      fail Refused { word: "range", line }
+    }
+  }
+
+  values
+}
+
+// Each line that counts, with its number.
+fn numbered_lines(text: Str) -> List<(Int, List<Str>)> {
+  var lines = List<(Int, List<Str>)>()
+  for i, line in text.lines() {
+    fields = line.words().list()
+    if fields.size > 0 and not fields[0].starts_with("#") { lines.push((i + 1, fields)) }
+  }
+
+  lines
+}
+
+fn check_pond(text: Str) {
+  var stages = List<List<i128>>(), given = Set<Text>(), levels = List<(Int, Str, i128)>()
+  for (line, fields) in numbered_lines(text) {
+    word = fields[0]
+    kinds: List<Kind> = match word {
+      "stage" => [:level, :volume]
+      "orifice" => [:name, :level, :area, :coefficient]
+      "weir" => [:name, :level, :length, :coefficient]
+      "start" => [:level]
+      else => fail Refused { word: "malformed", line }
+    }
+
+    values = values_of(fields[1..], kinds, line)
+    if word == "stage" {
+      if stages.is_empty() and values[1] != 0 { fail Refused { word: "range", line } }
+      if stages.any(earlier => earlier[0] >= values[0] or earlier[1] >= values[1]) {
+        fail Refused { word: "order", line }
+      }
+
+      stages.push(values)
+    } else {
+      key = if word == "start" { "start" } else { "outlet {fields[1]}" }
+      if given.has(key) { fail Refused { word: "repeat", line } }
+      given.add(key)
+      levels.push((line, word, values[if word == "start" { 0 } else { 1 }]))
+    }
+  }
+
+  if stages.size < 2 { fail Refused { word: "incomplete" } }
+  (lowest, highest) = (stages[0][0], stages[stages.size - 1][0])
+  for (line, word, level) in levels {
+    if level < lowest or level > highest or (level == highest and word != "start") {
+      fail Refused { word: "range", line }
+    }
+  }
+}
+
+fn check_hydrograph(text: Str, tail: Int) {
+  var times = List<i128>()
+  for (line, fields) in numbered_lines(text) {
+    time = values_of(fields, [:time, :flow], line)[0] / 1000
+    if times.is_empty() and time != 0 { fail Refused { word: "range", line } }
+    if times.any(earlier => earlier >= time) { fail Refused { word: "order", line } }
+    times.push(time)
+  }
+
+  if times.size < 2 { fail Refused { word: "incomplete" } }
+  if times[times.size - 1] + tail > 604_800 { fail Refused { word: "range" } }
+}
+
+fn Refused.message(self, path: Str) -> Text {
+  if @line is some(line) { "{@word}: {path}:{line}" } else { "{@word}: {path}" }
+}
+
+// Returns `WORD: DETAIL` for files named p.txt and h.txt, or none if they're valid.
+pub fn first_failure(pond: Str, hydrograph: Str, tail: Int) -> Text? {
+  check_pond(pond) catch e { return e.message("p.txt") }
+  check_hydrograph(hydrograph, tail) catch e { return e.message("h.txt") }
+  none
+}
