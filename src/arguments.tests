@@ -21,6 +21,7 @@ test "usage errors" {
     ["-", "h"],
     ["--help"],
     ["--", "p", "h"],
+    ["--", "h"],
     ["p", "h", "--step=1"],
     ["p", "h", "--step"],
     ["p", "h", "--step", "0"],

@@ -7,6 +7,11 @@ test "fields are split by runs of spaces and tabs, and by nothing else" {
   expect fields_of("a\rb\u{c}c # d") == "a\rb\u{c}c|#|d"
 }
 
+test "no other byte splits fields" {
+  byte = u8(each(0..256))
+  expect split_fields(['a', byte, 'b']).size == if byte is ' ' | '\t' { 2 } else { 1 }
+}
+
 test "blank lines and comments have no fields" {
   expect split_fields(each("", " \t", "#", " \t# stage 0 0")).is_empty()
 }

@@ -49,4 +49,5 @@ test "one row too many is out of range" {
   rows = List.filled_by(100_000, time => "{time} 1\n").join("")
   expect verdict(rows) == "ok"
   expect verdict(rows + "0 1") == "range 100001"
+  expect verdict(rows + "100000 x") == "malformed 100001"
 }

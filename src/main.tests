@@ -161,6 +161,10 @@ test "usage comes before POND, and all of POND before HYDRO" with scenarios {
   expect_run(arguments, "start 2\n" + plain_pond, "", expected)
 }
 
+test "a HYDRO that's missing is named" with scenarios {
+  expect_run("p.txt nope.txt", plain_pond, "", refusal(3, "missing: nope.txt"))
+}
+
 test "an end time that's too late names HYDRO, and prints no rows" with scenarios {
   expect_run(
     "--step 1 --tail 604800 p.txt h.txt",

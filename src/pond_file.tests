@@ -55,6 +55,16 @@ test "malformed lines" {
   expect verdict(two_stages + line) == "malformed 3"
 }
 
+test "a name may hold just these bytes" {
+  allowed = "abcdefghijklmnopqrstuvwxyzABCDEFGHIJKLMNOPQRSTUVWXYZ0123456789_-"
+  byte = u8(each(0..256))
+  if allowed.bytes.has(byte) {
+    expect outlet_name(['a', byte]) == "a{Char(byte)}"
+  } else {
+    expect outlet_name(['a', byte]) fails Problem.malformed
+  }
+}
+
 test "each limit is allowed" {
   outlets = "orifice a -1000 1 0.001\norifice b 0 100000000 5\nweir c 0 0.001 1\nweir {"n".repeat(32)} 9999.999 1000 1"
   expect verdict("stage -1000 0\nstage 10000 100000000\nstart 10000\n{outlets}") == "ok"
@@ -88,7 +98,7 @@ test "stages start from no volume, and rise" {
 
 test "a name or a start can't be repeated" {
   expect verdict("weir a 0 1 1\norifice A 0 1 1\norifice a 0 1 1") == "repeat 3"
-  expect verdict("start 0\nstart 0") == "repeat 2"
+  expect verdict("start 0\n" + each("start 0", "start 1")) == "repeat 2"
 }
 
 test "one row or outlet too many is out of range, before it's out of order or repeated" {
@@ -97,6 +107,7 @@ test "one row or outlet too many is out of range, before it's out of order or re
   expect verdict(rows + outlets) == "ok"
   expect verdict(rows + each("stage 1000 1000", "stage 0 0")) == "range 1001"
   expect verdict(outlets + each("weir w50 0 1 1", "weir w0 0 1 1")) == "range 51"
+  expect verdict(rows + outlets + each("stage x 1000", "weir w50 x 1 1")) == "malformed 1051"
 }
 
 test "the first failure wins" {

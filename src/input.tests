@@ -1,0 +1,32 @@
+import system { FakeStdin }
+
+fn refuse_every_line() { read_lines(none, (_, _) => fail Problem.malformed) }
+
+test "a bad line is reported with its number" with Stdin = FakeStdin.new("# storm\nx\ny\n") {
+  expect refuse_every_line() fails Rejection { problem: :malformed, line_number: 2 }
+}
+
+// Gives two lines, one at a time, and then can't be read.
+shared type BrokenStdin { reads: Int = 0 }
+
+BrokenStdin is Stdin {
+  fn read(edit self, _max_bytes: Int) -> Stdin.read {
+    @reads += 1
+    if @reads <= 2 { :ok(['x', '\n']) } else { :failed(:denied) }
+  }
+
+  fn read_into(edit self, edit into: [u8]) -> Stdin.read_into {
+    @reads += 1
+    if @reads > 2 { return :failed(:denied) }
+    into[0] = 'x'
+    into[1] = '\n'
+    :ok(2)
+  }
+
+  fn open_file(self) -> Stdin.open_file { :stream }
+  fn stat_file(self) -> Stdin.stat_file { :stream }
+}
+
+test "a failure to read wins over a bad line before it" with Stdin = BrokenStdin {} {
+  expect refuse_every_line() fails io.Error { .. }
+}
