@@ -11,6 +11,8 @@ pub type Step = Seconds where it >= 1
 
 // Writes a count of small units as a number of large ones, with `places` decimals.
 fn fixed_point(count: Int, places: Size) -> Text {
+  require places == 3 or places == 6
+
   unit = 10.pow(places)
   sign = if count < 0 { "-" } else { "" }
   "{sign}{count.abs() / unit}.{(count.abs() % unit).zero_pad(places)}"
@@ -104,6 +106,7 @@ fn summary(run: Run) -> Text {
 // would buffer it too, but chooses its own exit code when output is lost.
 pub fn print_report(take scenario: Scenario, step: Step?) {
   claim if succeeds { io.printed() == expected.output(old scenario, step) }
+  claim never panics
 
   end_time = scenario.end_time
   var run = Run(scenario), pending = ""

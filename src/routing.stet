@@ -7,8 +7,9 @@ import ./units { Level, Seconds, Volume }
 
 // The storage at a time, and the volumes that have come and gone since time 0, all in mL.
 pub data Totals { time: Seconds, storage: Volume, inflow: Int, outflow: Int, spill: Int }
+  where inflow >= 0, outflow >= 0, spill >= 0
 
-// R9 to R11, and R15
+// These are the totals that the spec gives the scenario at their time.
 pub spec fn Totals.are_of(self, scenario: Scenario) -> Bool {
   @storage == scenario.storage_at(@time)
     and @inflow == scenario.hydrograph.exact_inflow(@time)
@@ -38,8 +39,8 @@ pub type Run {
   // The peak outflow is never too small to account for the water that left.
   claim @totals.outflow + @totals.spill <= @peak_outflow.value * @totals.time
 
+  // R9 to R11, and R15
   claim @totals.time <= @scenario.end_time and @totals.are_of(@scenario)
-  claim @totals.outflow >= 0 and @totals.spill >= 0
 
   // R12
   claim @scenario.is_fullest_at(@peak_storage.time, @totals.time)
@@ -90,7 +91,7 @@ pub fn Run.peak_level(self) -> Level {
   claim result == @scenario.level_at(@peak_storage.time)
   claim never panics
 
-  // The water never stood higher than this, and so an outlet is `never` exactly when it's dry here.
+  // The water never stood higher, so an outlet is `never` exactly when this isn't above it.
   claim every time in 0..=@totals.time { @scenario.level_at(time) <= result }
   claim every i, outlet in @scenario.pond.outlets {
     (@first_flows[i] is none) == (result <= outlet.level)
