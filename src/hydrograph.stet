@@ -39,7 +39,6 @@ pub fn Hydrograph.new(take readings: List<Reading>) -> Hydrograph {
   var doubled_inflows: List<Int> = [0], doubled = 0
   for i in 1..readings.size {
     invariant doubled_inflows.size == i and doubled == doubled_inflow(readings, i - 1)
-    invariant every row in 0..i { doubled_inflows[row] == doubled_inflow(readings, row) }
     invariant 0 <= doubled <= 2_000_000_000 * readings[i - 1].time
 
     start = readings[i - 1]
@@ -83,8 +82,6 @@ pub fn Hydrograph.inflow_by(self, time: Seconds) -> Int {
   until = min(time, @last_time())  // Nothing arrives after the last reading.
   row = 1 + @readings[1..].partition_point(reading => reading.time < until)
   proof times_rise(self)
-  prove row == @row_reaching(time, 1)
-  proof doubled_inflow_is_bounded(self, row - 1)
   proof inflow_is_bounded(self, time)
   start = @readings[row - 1]
   end = @readings[row]

@@ -58,6 +58,7 @@ fn Pond.settled_storage(self, available: Int, guess: Volume) -> Volume {
   claim never panics
   claim terminates
 
+  // An empty pond has no outflow, so any amount of water supports the first `low`.
   proof empty_pond_is_still(self)
   var low: Volume = 0, high: Volume = min(@capacity(), available), search = Search()
   var trial = max(min(guess, high), 1)

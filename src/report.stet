@@ -77,8 +77,6 @@ fn outlet_line(run: Run, i: Size) -> Text {
   claim result == expected.outlet_line(run.scenario, run.scenario.pond.outlets[i])
 
   outlet = run.scenario.pond.outlets[i]
-  prove run.peak_storage.time == run.scenario.fullest_time(run.scenario.end_time)
-  prove run.first_flows[i] == run.scenario.first_time_above(outlet.level, run.scenario.end_time)
   first = if run.first_flows[i] is some(time) { "{time}" } else { "never" }
   "outlet {outlet.name} {first} {litres(outlet.rated_flow(run.peak_level()))}\n"
 }

@@ -65,7 +65,6 @@ pub fn Run.new(take scenario: Scenario) -> Run {
   claim never panics
   claim terminates
 
-  proof hydrograph.inflow_is_bounded(scenario.hydrograph, 0)
   storage = scenario.start_storage
   var first_flows = List<Seconds?>.filled(scenario.pond.outlets.size, none)
   note_first_flows(edit first_flows, scenario.pond, storage, 0)
@@ -124,7 +123,6 @@ fn Run.settle_next_second(edit self) {
   time = before.time + 1
   proof hydrograph.inflow_never_falls(@scenario.hydrograph, time)
   proof hydrograph.inflow_is_bounded(@scenario.hydrograph, time)
-  proof hydrograph.inflow_is_bounded(@scenario.hydrograph, before.time)
   inflow = @scenario.hydrograph.inflow_by(time)
   settled = @scenario.pond.settle(before.storage + inflow - before.inflow, guess: before.storage)
   @totals = Totals {

@@ -38,12 +38,9 @@ proof fn segment_second(p: Int, start: Reading, end: Reading, time: Int) {
   (low, high) = (min(start.flow, end.flow), max(start.flow, end.flow))
   before = p * d + 2 * start.flow * (s - 1) * d + (end.flow - start.flow) * (s - 1) * (s - 1)
   after = p * d + 2 * start.flow * s * d + (end.flow - start.flow) * s * s
+
+  // Over 2d, this is the flow at the middle of the second: a weighted mean of the two readings.
   prove after - before == start.flow * (2 * d - 2 * s + 1) + end.flow * (2 * s - 1)
-  mul_monotonic(low, start.flow, 2 * d - 2 * s + 1)
-  mul_monotonic(low, end.flow, 2 * s - 1)
-  mul_monotonic(start.flow, high, 2 * d - 2 * s + 1)
-  mul_monotonic(end.flow, high, 2 * s - 1)
-  prove low * (2 * d) <= after - before <= high * (2 * d)
   quotients_differ(before, after, 2 * d, low, high)
 }
 
@@ -66,13 +63,8 @@ pub proof fn any_segment_will_do(hydrograph: Hydrograph, row: Int, time: Int) {
   readings = hydrograph.readings
   times_rise(hydrograph)
   if row > 1 and time == readings[row - 1].time {
-    prove hydrograph.row_reaching(time, 1) == row - 1
-    doubled_inflow_is_bounded(hydrograph, row - 2)
-    doubled_inflow_is_bounded(hydrograph, row - 1)
     segment_ends(doubled_inflow(readings, row - 2), readings[row - 2], readings[row - 1])
     segment_ends(doubled_inflow(readings, row - 1), readings[row - 1], readings[row])
-  } else {
-    prove hydrograph.row_reaching(time, 1) == row
   }
 }
 
@@ -111,8 +103,6 @@ pub proof fn inflow_stops(hydrograph: Hydrograph, time: Int) {
   claim hydrograph.exact_inflow(time) == hydrograph.exact_inflow(hydrograph.last_time())
 
   times_rise(hydrograph)
-  prove hydrograph.row_reaching(time, 1) == hydrograph.readings.size - 1
-  prove hydrograph.row_reaching(hydrograph.last_time(), 1) == hydrograph.readings.size - 1
 }
 
 // The storm never takes water back, which settling relies on, and never passes the limit on flows.
@@ -124,7 +114,6 @@ pub proof fn inflow_never_falls(hydrograph: Hydrograph, time: Int) {
     inflow_stays_between_readings(hydrograph, hydrograph.row_reaching(time, 1), time)
   } else {
     inflow_stops(hydrograph, time - 1)
-    inflow_stops(hydrograph, time)
   }
 }
 
@@ -132,9 +121,7 @@ pub proof fn inflow_is_bounded(hydrograph: Hydrograph, time: Int) {
   require time >= 0
   claim 0 <= hydrograph.exact_inflow(time) <= 1_000_000_000 * time
 
-  if time == 0 {
-    inflow_is_the_area(hydrograph, 0)
-  } else {
+  if time > 0 {
     inflow_is_bounded(hydrograph, time - 1)
     inflow_never_falls(hydrograph, time)
   }
