@@ -59,7 +59,8 @@ standard output. They hold for every input within the spec's limits.
 - Levels and rated flows are exactly those of the spec's formulas (R3, R5 to R8).
 
 **A whole run**
-- It starts with the least volume that reaches the start level (P5), or empty if there's none.
+- It starts with the least volume that reaches the start level (P5), or empty if there's none, and
+  ends the tail's length after the last hydrograph row.
 - At every second, the storage and the totals of inflow, outflow and spill are those of R9 to R11
   and R15, and they balance.
 - The peaks and their times, and each outlet's FIRST and RATED, are those of R12 to R14.
@@ -81,7 +82,7 @@ that the claims share with the code, such as `Stages.capacity`, and the limits i
   and the failure is compared with a model's (src/refusal_model.tests). The command line, unreadable
   files and the limits on counts have examples.
 - **That the claims are the spec.** The whole output is compared with that of a slow model, which
-  shares no code with them (src/model.tests). It's run on generated storms of up to 20 seconds, in
+  shares no code with them (src/model.tests). It's run on generated storms of up to 18 seconds, in
   small ponds and out to the limits on stage rows, outlets, levels, volumes and flows, and on two
   runs of four hours in an ordinary pond. R9 alone is compared over segments of days.
 - The summary and the rows balance when they're read back from the text (P6), and a redundant

@@ -28,6 +28,19 @@ fn naming_file<T>(name: Str, read_file: fn() -> T fails io.Error | Rejection) ->
 }
 
 fn read_scenario(given: Arguments) -> Scenario {
+  // What's routed is what the files gave, with the tail that was asked for.
+  claim if succeeds {
+    any PondFile.finish(_) returned (pond, start_storage) {
+      result.pond == pond and result.start_storage == start_storage
+    }
+  }
+
+  claim if succeeds {
+    any HydrographFile.finish(_, tail) returned (hydrograph, end_time) {
+      tail == given.tail and result.hydrograph == hydrograph and result.end_time == end_time
+    }
+  }
+
   (pond, start_storage) = naming_file(given.pond, () => {
     var file = PondFile()
     read_lines("{given.pond}", (line_number, fields) => file.add_line(line_number, fields))
