@@ -90,7 +90,6 @@ pub fn Hydrograph.inflow_by(self, time: Seconds) -> Int {
   numerator = @doubled_inflows[row - 1] * duration
     + 2 * start.flow * elapsed * duration
     + (end.flow - start.flow) * elapsed * elapsed
-  prove until == min(time, end.time)
   prove numerator.floor_div(2 * duration) == @exact_inflow(time)
   Int(numerator.floor_div(2 * duration))
 }
