@@ -1,4 +1,5 @@
 import system { FakeStdin }
+import tasks
 
 fn refuse_every_line() { read_lines(none, (_, _) => fail Problem.malformed) }
 
@@ -29,4 +30,12 @@ BrokenStdin is Stdin {
 
 test "a failure to read wins over a bad line before it" with Stdin = BrokenStdin {} {
   expect refuse_every_line() fails io.Error { .. }
+}
+
+test "a comment may be larger than memory"
+    with Stdin = FakeStdin.new("#{"x".repeat(1_000_000)}\ny\n") {
+  expect tasks.isolated(
+    limits: tasks.Limits { memory: 300_000 },
+    () => refuse_every_line(),
+  ) fails Rejection { problem: :malformed, line_number: 2 }
 }
