@@ -87,3 +87,27 @@ pub fn damage(edit rng: Rng, edit lines: Lines) {
     else => lines[at][column] = one_of(edit rng, odd)
   }
 }
+
+// The parts of a valid file that the spec lets be any size.
+pub type Filler = comment | skipped_lines | blanks | zeros
+
+// Lays out a file with about `size` bytes of filler, at any place where that's allowed.
+pub fn stretched(edit rng: Rng, take lines: Lines, filler: Filler, size: Size) -> Text {
+  at = rng.below(lines.size)
+  match filler {
+    :comment => {
+      comment = "#{one_of(edit rng, ["xx", "0 ", "11", "\r#"]).repeat(size / 2)}"
+      lines.insert(at + rng.below(2), [comment])
+    }
+    :skipped_lines => lines.insert(at, [one_of(edit rng, ["\r\n", "#\n"]).repeat(size / 2)])
+    :blanks => lines[at].insert(rng.below(lines[at].size + 1), " \t".repeat(size / 2))
+    :zeros => {
+      // A line ends with a number, and any other word is before its numbers.
+      numbers = lines[at].count(field => not field[0].is_letter())
+      edit field = lines[at][lines[at].size - 1 - rng.below(numbers)]
+      field.insert(Int(field.starts_with("-")), "0".repeat(size))
+    }
+  }
+
+  laid_out(edit rng, lines)
+}

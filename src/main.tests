@@ -1,7 +1,9 @@
 // These tests run the real main on a simulated machine.
 import random
+import system { FakeDisk }
+import tasks
 import server/scenarios { CommandResult, run_command, start_command }
-import ./input_model { damage, interleaved, laid_out, lines_of, respell_numbers }
+import ./input_model { Filler, damage, interleaved, laid_out, lines_of, respell_numbers, stretched }
 import ./refusal_model { first_failure }
 import ./report { Step }
 import ./model { Case, Drawn, WideDrawn, ordinary_case }
@@ -267,6 +269,41 @@ test "the layout of the files doesn't change the output" (drawn: Drawn, seed: u6
   storm_text = laid_out(edit rng, storm)
   expected = CommandResult { stdout: case.expected_output(none) }
   expect_run("p.txt --tail {case.tail} h.txt", pond_text, storm_text, expected)
+}
+
+const little_memory = 300_000
+const more_than_memory = 1_000_000
+
+// Reads both files, and fails the test if that takes more than a little memory.
+fn read_in_little_memory(pond: Str, hydrograph: Str) -> Scenario {
+  var disk = FakeDisk.new()
+  disk.files["p.txt"] = copy pond.bytes
+  disk.files["h.txt"] = copy hydrograph.bytes
+  with Fs, Disk, FileInfo, FileControl = take disk {
+    tasks.isolated(limits: tasks.Limits { memory: little_memory }, () => {
+      read_scenario(Arguments { step: none, tail: 0, pond: "p.txt", hydrograph: "h.txt" })
+    })
+  }
+}
+
+test "filler that's larger than memory changes nothing" (drawn: Drawn, seed: u64) {
+  set_time_limit(120s)
+  var rng = random.new(seed)
+  filler = each(Filler.all)
+  (pond, storm) = (drawn.case().pond_text(), drawn.case().hydrograph_text())
+  long_pond = stretched(edit rng, lines_of(pond), filler, more_than_memory)
+  long_storm = stretched(edit rng, lines_of(storm), filler, more_than_memory)
+  expect read_in_little_memory(long_pond, long_storm) == read_in_little_memory(pond, storm)
+}
+
+test "junk that's larger than memory is malformed" {
+  piece = each("\u{0}", "x", "\r", "-", "1.", "1 ", "123456789,")
+  line = each("", "stage 2 ", "weir ") + piece.repeat(more_than_memory / piece.size)
+  expect read_in_little_memory("{plain_pond}{line}\n", plain_storm) fails Failure {
+    word: "malformed",
+    detail: "p.txt:3",
+    ..,
+  }
 }
 
 type Damages = Int where 0 <= it <= 6
