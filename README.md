@@ -28,7 +28,8 @@ storm. HYDRO may be `-`, for standard input.
     outlet crest 1 8.000
 
 A week with 50 outlets takes a few seconds and about 12 MB, and the slowest pond that was tried took
-16 s. Input is held a line at a time, so a very long line needs a few times its size in memory.
+16 s. Comments, blanks and leading zeros take no memory, however long they are. A number's other
+digits are held, so one that's far out of range needs a few times its size before it's refused.
 
 ## What's proved
 
@@ -87,6 +88,7 @@ that the claims share with the code, such as `Stages.capacity`, and the limits i
   runs of four hours in an ordinary pond. R9 alone is compared over segments of days.
 - The summary and the rows balance when they're read back from the text (P6), and a redundant
   hydrograph row doesn't change the summary (the other half of P7).
+- That a megabyte of comment, blanks, leading zeros or junk is read under a memory limit of 300 KB.
 - The largest input, pipes and a full disk, by the scripts in test/.
 
 ## What's checked at run time

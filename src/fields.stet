@@ -1,28 +1,10 @@
-// What the two input files share: lines of fields, the numbers in them, and the ways to be wrong.
+// What the two input files share: the numbers in their fields, and the ways to be wrong.
 
 // Within a line, these are looked for in this order.
 pub type Problem = malformed | range | repeat | order | incomplete
 
 // Why a file was refused, and the line at fault if there is one.
 pub data Rejection { problem: Problem, line_number: Int? = none }
-
-const blank = ascii_set(" \t")
-
-// No valid line has this many fields, so a longer one needn't be split any further.
-const too_many_fields = 6
-
-// Splits a line that has no line end. A blank line or a comment has no fields.
-pub fn split_fields(line: [u8]) -> List<[u8]> {
-  var fields = List<[u8]>(), rest = line[line.skip(0, blank)..]
-  if rest.starts_with("#") { return fields }
-  while not rest.is_empty() and fields.size < too_many_fields {
-    end = rest.find_in(blank) else rest.size
-    fields.push(rest[..end])
-    rest = rest[rest.skip(end, blank)..]
-  }
-
-  fields
-}
 
 // A well-formed number of any size, as a whole count of the program's units. It's kept as digits,
 // with no leading zeros, since a line's ranges are only checked once all its fields are well

@@ -1,21 +1,3 @@
-fn fields_of(line: Str) -> Text {
-  split_fields(line).map(field => field.utf8_lossy()).join("|")
-}
-
-test "fields are split by runs of spaces and tabs, and by nothing else" {
-  expect fields_of(" \tstage  0\t\t1 ") == "stage|0|1"
-  expect fields_of("a\rb\u{c}c # d") == "a\rb\u{c}c|#|d"
-}
-
-test "no other byte splits fields" {
-  byte = u8(each(0..256))
-  expect split_fields(['a', byte, 'b']).size == if byte is ' ' | '\t' { 2 } else { 1 }
-}
-
-test "blank lines and comments have no fields" {
-  expect split_fields(each("", " \t", "#", " \t# stage 0 0")).is_empty()
-}
-
 test "numbers are scaled to whole units" {
   expect whole("007").value() == 7
   expect thousandths("1.7").value() == 1700

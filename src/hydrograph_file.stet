@@ -14,7 +14,7 @@ pub type HydrographFile { rows: List<Row> = [] }
 pub fn HydrographFile.new() -> HydrographFile { HydrographFile {} }
 
 // Takes a line that isn't blank or a comment.
-pub fn HydrographFile.add_line(edit self, fields: [[u8]]) {
+pub fn HydrographFile.add_line(edit self, fields: [List<u8>]) {
   [time_field, flow_field] = fields else fail Problem.malformed
   time = whole(time_field)
   flow = in_range(Flow.of(thousandths(flow_field).value()))

@@ -1,4 +1,4 @@
-import ./fields { split_fields }
+import ./line { split_fields }
 
 fn parse(text: Str, tail: Seconds) -> (Hydrograph, Seconds) {
   var file = HydrographFile()

@@ -286,10 +286,9 @@ fn read_in_little_memory(pond: Str, hydrograph: Str) -> Scenario {
   }
 }
 
-test "filler that's larger than memory changes nothing" (drawn: Drawn, seed: u64) {
+test "filler that's larger than memory changes nothing" (drawn: Drawn, filler: Filler, seed: u64) {
   set_time_limit(120s)
   var rng = random.new(seed)
-  filler = each(Filler.all)
   (pond, storm) = (drawn.case().pond_text(), drawn.case().hydrograph_text())
   long_pond = stretched(edit rng, lines_of(pond), filler, more_than_memory)
   long_storm = stretched(edit rng, lines_of(storm), filler, more_than_memory)

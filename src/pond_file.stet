@@ -1,12 +1,12 @@
 // Reads the POND file, a line at a time.
 import ./fields { Problem, Rejection, in_range, millionths, signed_millionths, thousandths, whole }
+import ./line { max_name_size }
 import ./outlets { Outlet, Shape }
 import ./pond { Pond, max_outlets }
 import ./stages { Stage, Stages }
 import ./units { Area, Coefficient, Length, Level, Volume }
 
 const max_stage_rows = 1000
-const max_name_size = 32
 const name_characters = ascii_set_where(c => c is 'a'..='z' | 'A'..='Z' | '0'..='9' | '_' | '-')
 
 type Line = stage(Stage) | outlet(Outlet) | start(Level)
@@ -20,7 +20,7 @@ fn outlet_name(field: [u8]) -> Text {
 }
 
 // Each case reads all its fields before it checks a range, since `malformed` comes before `range`.
-fn parse_line(fields: [[u8]]) -> Line {
+fn parse_line(fields: [List<u8>]) -> Line {
   match fields {
     ["stage", level_field, volume_field] => {
       level = signed_millionths(level_field)
@@ -73,7 +73,7 @@ pub type PondFile {
 pub fn PondFile.new() -> PondFile { PondFile {} }
 
 // Takes a line that isn't blank or a comment.
-pub fn PondFile.add_line(edit self, line_number: Int, fields: [[u8]]) {
+pub fn PondFile.add_line(edit self, line_number: Int, fields: [List<u8>]) {
   match parse_line(fields) {
     :stage(stage) => {
       if @rows.size == max_stage_rows or (@rows.is_empty() and stage.volume != 0) {

@@ -1,4 +1,4 @@
-import ./fields { split_fields }
+import ./line { split_fields }
 
 fn parse(text: Str) -> (Pond, Volume) {
   var file = PondFile()

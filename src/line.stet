@@ -1,0 +1,45 @@
+// Splits a line into fields as its bytes arrive. A line may be larger than memory, so this drops
+// whatever can't change its meaning.
+
+// Only a number can be longer than this.
+pub const max_name_size = 32
+
+// No valid line has this many fields, so a longer one needn't be split any further.
+const too_many_fields = 6
+
+// A number's point and decimals take at most this many bytes.
+const max_fraction_size = 4
+
+type Place = between_fields | in_field | past_fields
+
+// A blank line or a comment has no fields.
+pub type Line { pub readonly fields: List<List<u8>> = [], place: Place = :between_fields }
+
+pub fn Line.new() -> Line { Line {} }
+
+// Takes the next byte, which isn't part of the line's end.
+pub fn Line.add(edit self, byte: u8) {
+  match @place {
+    :past_fields => {}
+    _ if byte is ' ' | '\t' => @place = :between_fields
+    :between_fields => if @fields.size == too_many_fields or (@fields.is_empty() and byte == '#') {
+      @place = :past_fields
+    } else {
+      @fields.push([byte])
+      @place = :in_field
+    }
+    :in_field => {
+      edit field = @fields[@fields.size - 1]
+      if not is_needless(field, byte) { field.push(byte) }
+    }
+  }
+}
+
+// Whether a field that begins like this means the same without its next byte. Significant digits
+// are always needed, since times of any length are compared.
+fn is_needless(field: [u8], byte: u8) -> Bool {
+  if field.size <= max_name_size { return false }
+  is_leading_zero = byte == '0' and field.skip(Int(field[0] == '-'), "0") == field.size
+  is_already_malformed = not field[field.size - 1 - max_fraction_size].is_digit()
+  is_leading_zero or is_already_malformed
+}
