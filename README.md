@@ -39,8 +39,9 @@ standard output. They hold for every input within the spec's limits.
 **The output**
 - A run that exits with 0 has printed exactly the table and the summary that the spec's rules give,
   byte for byte. So the summary doesn't depend on `--step` (half of P7).
-- Nothing goes to standard output until both files have been accepted. After that, routing and
-  printing can't overflow or crash, and the only failure is `write`.
+- Nothing goes to standard output until both files have been accepted. After that, nothing can
+  overflow or crash, and the run exits with 0, or with 5 if the output can't be written.
+- A run that succeeds writes nothing to standard error, and one that fails reports just once.
 - The program uses only its arguments, files that it reads, and the standard streams. The compiler
   checks that.
 

@@ -25,6 +25,14 @@ pub fn HydrographFile.add_line(edit self, fields: [List<u8>]) {
 
 // Returns the hydrograph, and the time at which a run with this tail ends.
 pub fn HydrographFile.finish(self, tail: Seconds) -> (Hydrograph, Seconds) {
+  // No row is lost or changed.
+  claim if succeeds {
+    readings = result.0.readings
+    readings.size == @rows.size and every i, row in @rows {
+      readings[i].time == row.time.value() and readings[i].flow == row.flow
+    }
+  }
+
   // R10
   claim if succeeds {
     result.1 == result.0.readings[result.0.readings.size - 1].time + tail

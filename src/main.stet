@@ -77,12 +77,34 @@ fn main() -> u8 uses Env.args, files.read, Stdin, Stdout, Log {
     }
   }
 
+  // The files, the step and the tail are those of the command line.
+  claim before arguments.parse(words) {
+    any Env.args() returned args { words == args }
+  }
+
+  claim before read_scenario(given) {
+    any arguments.parse(_) returned parsed { given == parsed }
+  }
+
+  // Standard error gets one report from a run that fails, and nothing from one that succeeds.
+  claim io.report.calls.size == if result == 0 { 0 } else { 1 }
+  claim never uses Log except [io.report]
+
   // Bad input gives no results, and good input fails only if the output can't be written.
   claim before io.write_stdout(_) { read_scenario returned _ }
   claim never uses Stdout except [io.write_stdout]
   claim if read_scenario returned _ {
     result == if io.write_stdout failed _ { 5 } else { 0 }
   }
+
+  // Once both files have been accepted, nothing can crash. These all run before that.
+  claim never panics except [
+    read_lines,
+    PondFile.finish,
+    HydrographFile.add_line,
+    HydrographFile.finish,
+    fields.Number.value,
+  ]
 
   run() catch e {
     return io.report(e.exit_code, "pondroute: {system.unquoted_line("{e.word}: {e.detail}")}")
