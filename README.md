@@ -85,8 +85,9 @@ that the claims share with the code, such as `Stages.capacity`, and the limits i
   files and the limits on counts have examples.
 - **That the claims are the spec.** The whole output is compared with that of a slow model, which
   shares no code with them (src/model.tests). It's run on generated storms of up to 18 seconds, in
-  small ponds and out to the limits on stage rows, outlets, levels, volumes and flows, and on two
-  runs of four hours in an ordinary pond. R9 alone is compared over segments of days.
+  small ponds and out to the limits on stage rows, outlets, levels, volumes and flows. In an
+  ordinary pond, it's run on two storms of hours and one of 3000 rows. R9 alone is compared over
+  segments of days.
 - The summary and the rows balance when they're read back from the text (P6), and a redundant
   hydrograph row doesn't change the summary (the other half of P7).
 - That a megabyte of comment, blanks, leading zeros or junk is read under a memory limit of 300 KB.

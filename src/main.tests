@@ -258,6 +258,18 @@ test "a storm of hours that tops the bank matches the model in every second" wit
   expect total(output, "spill") > 0 and not output.contains("never")
 }
 
+test "a storm of thousands of uneven rows matches the model" with scenarios {
+  set_time_limit(120s)
+  var rng = random.new(1), case = ordinary_case(0, start: none, tail: 60)
+  case.readings = [(0, 0)]
+  for row in 1..3000 {
+    case.readings.push((row * 2 + rng.below(2), rng.below(3_000_000)))
+  }
+
+  output = expect_model_output(case, step: 1)
+  expect total(output, "spill") > 0
+}
+
 test "the layout of the files doesn't change the output" (drawn: Drawn, seed: u64) with scenarios {
   var rng = random.new(seed)
   case = drawn.case()
