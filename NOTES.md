@@ -7,7 +7,10 @@
 - **Can water leave through an outlet that is reported as `never`?** Yes, by R10 and R11. If one more
   mL would lift the level over an outlet whose rated flow is more than the water left over, the pond
   stays level with the outlet and that water counts as outflow. The program follows the rules as
-  written, so `outflow` can be above 0 while FIRST is `never` and RATED is 0.
+  written, so `outflow` can be above 0 while FIRST is `never` and RATED is 0. It can be
+  a lot: a day of 2 L/s through `stage 0 0`, `stage 2 5000` and `orifice low 0 1000000 0.6` gives
+  `outflow 172.797501` and `outlet low never 0.000`. The alternative is for FIRST to count a second
+  in which water left and one more mL would have been above the outlet.
 
 ## Rules that must always hold
 1. No water is gained or lost: what was in the pond plus what came in equals what left plus what
@@ -18,10 +21,14 @@
 5. A run starts with the least water that reaches the `start` level.
 6. The summary depends on the storm and the pond, and not on `--step` or on redundant rows.
 7. Bad input gives no results: only one line, naming the first failure in the spec's order.
+8. A valid file is never too large for memory, however long its lines are.
 
 ## Other rules
-- A failure's DETAIL is just `PATH` or `PATH:LINE`, with control characters escaped so that it stays
-  one line. For `usage` it's the reason and the synopsis, and for `write` it's `standard output`.
+- A failure's DETAIL is just `PATH` or `PATH:LINE`, with control characters other than tab
+  escaped so that it stays one line. So are bytes that aren't UTF-8. For `usage` it's the reason and
+  the synopsis, and for `write` it's `standard output`.
+- A bad line is reported only once its file has been read to the end, since `missing` comes first.
+  So a pipe that never ends gets no answer.
 - A CR ends a line only before an LF. Anywhere else outside a comment it's `malformed`, even as the
   file's last byte. So is a byte-order mark.
 - A name of more than 32 characters is `malformed`. A well-formed number is never `malformed` for its

@@ -28,7 +28,7 @@ storm. HYDRO may be `-`, for standard input.
     outlet crest 1 8.000
 
 A week with 50 outlets takes a few seconds and about 12 MB, and the slowest pond that was tried took
-16 s. Comments, blanks and leading zeros take no memory, however long they are. A number's other
+30 s. Comments, blanks and leading zeros take no memory, however long they are. A number's other
 digits are held, so one that's far out of range needs a few times its size before it's refused.
 
 ## What's proved
