@@ -1,16 +1,13 @@
 # Notes
 
 ## Open questions about the spec
-- **Is a hydrograph time above 604800 a bad line?** The Limits bound only the end time, which is
-  checked last. So it isn't: the failure is `range: HYDRO` with no line number, and a bad line further
-  down is reported first. Times of any length are still compared exactly for `order`.
-- **Can water leave through an outlet that is reported as `never`?** Yes, by R10 and R11. If one more
-  mL would lift the level over an outlet whose rated flow is more than the water left over, the pond
-  stays level with the outlet and that water counts as outflow. The program follows the rules as
-  written, so `outflow` can be above 0 while FIRST is `never` and RATED is 0. It can be
-  a lot: a day of 2 L/s through `stage 0 0`, `stage 2 5000` and `orifice low 0 1000000 0.6` gives
-  `outflow 172.797501` and `outlet low never 0.000`. The alternative is for FIRST to count a second
-  in which water left and one more mL would have been above the outlet.
+- **Does a later `unknown` come before an earlier LEVEL that's outside the stages?** The order is
+  "`unknown` then LEVEL against the stages, line by line". That's read as one pass: the first line
+  with either fault is reported, and it's `unknown` if it has both. The alternative is to look
+  through the whole plan for `unknown` first.
+- **Should a PATH of `-` or `/dev/stdin` be refused?** PATH is "never standard input", and no failure
+  is given for it. So neither is special: `-` is the file of that name in PLAN's folder, and
+  `/dev/stdin` is opened like any other path.
 
 ## Rules that must always hold
 1. No water is gained or lost: what was in the pond plus what came in equals what left plus what
@@ -22,17 +19,29 @@
 6. The summary depends on the storm and the pond, and not on `--step` or on redundant rows.
 7. Bad input gives no results: only one line, naming the first failure in the spec's order.
 8. A valid file is never too large for memory, however long its lines are.
+9. A check's verdict is `pass` exactly when every storm meets every limit of its event and none
+   spills.
+10. Each storm's figures are those that routing it alone gives, whatever else the plan holds.
+11. Within the limits on a hydrograph, adding rows of zero flow after one that ends at zero changes
+    nothing in the check.
 
 ## Other rules
 - A failure's DETAIL is just `PATH` or `PATH:LINE`, with control characters other than tab
   escaped so that it stays one line. So are bytes that aren't UTF-8. For `usage` it's the reason and
-  the synopsis, and for `write` it's `standard output`.
+  the synopsis, which is the check's if any argument is `--check`. For `write` it's
+  `standard output`.
 - A bad line is reported only once its file has been read to the end, since `missing` comes first.
   So a pipe that never ends gets no answer.
-- A CR ends a line only before an LF. Anywhere else outside a comment it's `malformed`, even as the
-  file's last byte. So is a byte-order mark.
+- A CR ends a line only before an LF. Anywhere else outside a comment or a storm's PATH it's
+  `malformed`, even as the file's last byte. So is a byte-order mark.
 - A name of more than 32 characters is `malformed`. A well-formed number is never `malformed` for its
   length, and one that's too large is `range`.
 - `-0` is a valid level, and is 0. Any other number that starts with `-` is `malformed`.
 - `--`, `--help` and `--step=N` are unknown options. An argument with one dash, such as `-p`, is a path.
-- A reader that closes the output pipe early causes a `write` failure.
+- A reader that closes the output pipe early causes a `write` failure, whatever a check's verdict.
+- A storm's PATH may hold any bytes but spaces and tabs, and may leave PLAN's folder by `..` or a
+  link. PLAN's folder is the one in the argument, even if PLAN is a link to somewhere else.
+- An event may have storms and no limits. They're still routed, and fail the verdict if they spill.
+- A drain LEVEL outside −1000 to 10000 m is a bad line, so it's reported before `incomplete` or
+  `unknown`. A DEPTH isn't a level, so it can't start with `-`.
+- `dry` and `drain` go by the level alone, as FIRST does, even if a trickle leaves.
