@@ -2,7 +2,7 @@
 // whatever can't change its meaning.
 
 // Only a number can be longer than this.
-pub const max_name_size = 32
+pub const max_path_size = 1024
 
 // No valid line has this many fields, so a longer one needn't be split any further.
 const too_many_fields = 6
@@ -13,7 +13,11 @@ const max_fraction_size = 4
 type Place = between_fields | in_field | past_fields
 
 // A blank line or a comment has no fields.
-pub type Line { pub readonly fields: List<List<u8>> = [], place: Place = :between_fields }
+pub type Line {
+  pub readonly fields: List<List<u8>> = [],
+  place: Place = :between_fields,
+  is_all_zeros: Bool = false,  // of the last field, apart from its sign
+}
 
 pub fn Line.new() -> Line { Line {} }
 
@@ -27,19 +31,20 @@ pub fn Line.add(edit self, byte: u8) {
     } else {
       @fields.push([byte])
       @place = :in_field
+      @is_all_zeros = byte is '0' | '-'
     }
     :in_field => {
+      @is_all_zeros = @is_all_zeros and byte == '0'
       edit field = @fields[@fields.size - 1]
-      if not is_needless(field, byte) { field.push(byte) }
+      if not is_needless(field, is_leading_zero: @is_all_zeros) { field.push(byte) }
     }
   }
 }
 
 // Whether a field that begins like this means the same without its next byte. Significant digits
 // are always needed, since times of any length are compared.
-fn is_needless(field: [u8], byte: u8) -> Bool {
-  if field.size <= max_name_size { return false }
-  is_leading_zero = byte == '0' and field.skip(Int(field[0] == '-'), "0") == field.size
+fn is_needless(field: [u8], is_leading_zero: Bool) -> Bool {
+  if field.size <= max_path_size { return false }
   is_already_malformed = not field[field.size - 1 - max_fraction_size].is_digit()
   is_leading_zero or is_already_malformed
 }

@@ -1,12 +1,12 @@
 // Reads the POND file, a line at a time.
 import ./fields { Problem, Rejection, in_range, millionths, signed_millionths, thousandths, whole }
-import ./line { max_name_size }
 import ./outlets { Outlet, Shape }
 import ./pond { Pond, max_outlets }
 import ./stages { Stage, Stages }
 import ./units { Area, Coefficient, Length, Level, Volume }
 
 const max_stage_rows = 1000
+const max_name_size = 32
 const name_characters = ascii_set_where(c => c is 'a'..='z' | 'A'..='Z' | '0'..='9' | '_' | '-')
 
 type Line = stage(Stage) | outlet(Outlet) | start(Level)
