@@ -1,10 +1,21 @@
-// What the two input files share: the numbers in their fields, and the ways to be wrong.
+// What the input files share: the names and numbers in their fields, and the ways to be wrong.
+
+const max_name_size = 32
+const name_characters = ascii_set_where(c => c is 'a'..='z' | 'A'..='Z' | '0'..='9' | '_' | '-')
 
 // Within a line, these are looked for in this order.
-pub type Problem = malformed | range | repeat | order | incomplete
+pub type Problem = malformed | range | repeat | order | incomplete | unknown
 
 // Why a file was refused, and the line at fault if there is one.
 pub data Rejection { problem: Problem, line_number: Int? = none }
+
+pub fn parse_name(field: [u8]) -> Text {
+  if field.size > max_name_size or field.skip(0, name_characters) < field.size {
+    fail Problem.malformed
+  }
+
+  field.utf8() else panic("a name is ASCII")
+}
 
 // A well-formed number of any size, as a whole count of the program's units. It's kept as digits,
 // with no leading zeros, since a line's ranges are only checked once all its fields are well

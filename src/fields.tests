@@ -46,3 +46,13 @@ test "a huge number is well formed but out of range, and can still be compared" 
 test "numbers compare as their values do" (a: u32, b: u32) {
   expect whole("0{a}").exceeds(whole("{b}")) == (a > b)
 }
+
+test "a name may hold just these bytes" {
+  allowed = "abcdefghijklmnopqrstuvwxyzABCDEFGHIJKLMNOPQRSTUVWXYZ0123456789_-"
+  byte = u8(each(0..256))
+  if allowed.bytes.has(byte) {
+    expect parse_name(['a', byte]) == "a{Char(byte)}"
+  } else {
+    expect parse_name(['a', byte]) fails Problem.malformed
+  }
+}

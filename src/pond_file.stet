@@ -1,23 +1,15 @@
 // Reads the POND file, a line at a time.
-import ./fields { Problem, Rejection, in_range, millionths, signed_millionths, thousandths, whole }
+import ./fields {
+  Problem, Rejection, in_range, millionths, parse_name, signed_millionths, thousandths, whole,
+}
 import ./outlets { Outlet, Shape }
 import ./pond { Pond, max_outlets }
 import ./stages { Stage, Stages }
 import ./units { Area, Coefficient, Length, Level, Volume }
 
 const max_stage_rows = 1000
-const max_name_size = 32
-const name_characters = ascii_set_where(c => c is 'a'..='z' | 'A'..='Z' | '0'..='9' | '_' | '-')
 
 type Line = stage(Stage) | outlet(Outlet) | start(Level)
-
-fn outlet_name(field: [u8]) -> Text {
-  if field.size > max_name_size or field.skip(0, name_characters) < field.size {
-    fail Problem.malformed
-  }
-
-  field.utf8() else panic("a name is ASCII")
-}
 
 // Each case reads all its fields before it checks a range, since `malformed` comes before `range`.
 fn parse_line(fields: [List<u8>]) -> Line {
@@ -32,7 +24,7 @@ fn parse_line(fields: [List<u8>]) -> Line {
     }
     [kind, name_field, level_field, size_field, coefficient_field]
         if kind == "orifice" or kind == "weir" => {
-      name = outlet_name(name_field)
+      name = parse_name(name_field)
       level = signed_millionths(level_field)
       size = if kind == "orifice" { whole(size_field) } else { thousandths(size_field) }
       coefficient = thousandths(coefficient_field)

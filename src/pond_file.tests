@@ -55,16 +55,6 @@ test "malformed lines" {
   expect verdict(two_stages + line) == "malformed 3"
 }
 
-test "a name may hold just these bytes" {
-  allowed = "abcdefghijklmnopqrstuvwxyzABCDEFGHIJKLMNOPQRSTUVWXYZ0123456789_-"
-  byte = u8(each(0..256))
-  if allowed.bytes.has(byte) {
-    expect outlet_name(['a', byte]) == "a{Char(byte)}"
-  } else {
-    expect outlet_name(['a', byte]) fails Problem.malformed
-  }
-}
-
 test "each limit is allowed" {
   outlets = "orifice a -1000 1 0.001\norifice b 0 100000000 5\nweir c 0 0.001 1\nweir {"n".repeat(32)} 9999.999 1000 1"
   expect verdict("stage -1000 0\nstage 10000 100000000\nstart 10000\n{outlets}") == "ok"

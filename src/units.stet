@@ -6,6 +6,7 @@ pub type Area = Int where 1 <= it <= 100_000_000                   // mm²
 pub type Length = Int where 1 <= it <= 1_000_000                   // mm
 pub type Coefficient = Int where 1 <= it <= 5000                   // thousandths
 pub type Flow = Int where 0 <= it <= 1_000_000_000                 // mL/s
+pub type Depth = Int where 0 <= it <= 1_000_000_000                // micrometres
 
 pub const max_seconds = 604_800
 

@@ -1,0 +1,12 @@
+// A plan: the storms of each design event, and the limits that they have to meet (R16 to R20).
+import ./outlets { Outlet }
+import ./units { Depth, Flow, Level, Seconds }
+
+pub type Requirement = release(Flow) | freeboard(Depth) | dry(Outlet) | drain(Level, Seconds)
+
+pub data Limit { event: Text, requirement: Requirement }
+
+// The path is as the plan writes it.
+pub data PlannedStorm { name: Text, event: Text, path: Text }
+
+pub data Plan { storms: List<PlannedStorm>, limits: List<Limit> }

@@ -1,0 +1,101 @@
+// Reads the PLAN file, a line at a time.
+import system
+import ./fields {
+  Problem, Rejection, in_range, millionths, parse_name, signed_millionths, thousandths, whole,
+}
+import ./line { max_path_size }
+import ./plan { Limit, Plan, PlannedStorm, Requirement }
+import ./pond { Pond }
+import ./units { Depth, Flow, Level, Seconds }
+
+const max_storms = 100
+const max_limits = 100
+
+// A requirement whose outlet hasn't been looked up yet.
+type Written = release(Flow) | freeboard(Depth) | dry(Text) | drain(Level, Seconds)
+
+type Line = storm(PlannedStorm) | limit(event: Text, Written)
+
+// Each case reads all its fields before it checks a range, since `malformed` comes before `range`.
+fn parse_line(fields: [List<u8>]) -> Line {
+  match fields {
+    ["storm", name, event, path] if path.size <= max_path_size => :storm(PlannedStorm {
+      name: parse_name(name),
+      event: parse_name(event),
+      path: system.decode_file_name(path),
+    })
+    ["release", event, flow] =>
+      :limit(parse_name(event), :release(in_range(Flow.of(thousandths(flow).value()))))
+    ["freeboard", event, depth] =>
+      :limit(parse_name(event), :freeboard(in_range(Depth.of(millionths(depth).value()))))
+    ["dry", event, outlet] => :limit(parse_name(event), :dry(parse_name(outlet)))
+    ["drain", event_field, level_field, seconds_field] => {
+      event = parse_name(event_field)
+      level = signed_millionths(level_field)
+      seconds = whole(seconds_field)
+      :limit(
+        event,
+        :drain(in_range(Level.of(level.value())), in_range(Seconds.of(seconds.value()))),
+      )
+    }
+    else => fail Problem.malformed
+  }
+}
+
+// A limit that has yet to be checked against the pond, and the storms that may come later.
+data LimitLine { line_number: Int, event: Text, written: Written }
+
+fn LimitLine.resolve(self, storms: [PlannedStorm], pond: Pond) -> Limit {
+  if not storms.any(storm => storm.event == @event) { fail Problem.unknown }
+  requirement: Requirement = match @written {
+    :release(flow) => :release(flow)
+    :freeboard(depth) => :freeboard(depth)
+    :dry(name) => {
+      outlet = pond.outlets.first_where(each => each.name == name) else fail Problem.unknown
+      :dry(outlet)
+    }
+    :drain(level, seconds) => {
+      if level < pond.stages.lowest_level() or level > pond.stages.highest_level() {
+        fail Problem.range
+      }
+
+      :drain(level, seconds)
+    }
+  }
+
+  Limit { event: @event, requirement }
+}
+
+// The lines that have been read so far.
+pub type PlanFile { storms: List<PlannedStorm> = [], limits: List<LimitLine> = [] }
+
+pub fn PlanFile.new() -> PlanFile { PlanFile {} }
+
+// Takes a line that isn't blank or a comment.
+pub fn PlanFile.add_line(edit self, line_number: Int, fields: [List<u8>]) {
+  match parse_line(fields) {
+    :storm(storm) => {
+      if @storms.size == max_storms { fail Problem.range }
+      if @storms.any(other => other.name == storm.name) { fail Problem.repeat }
+      @storms.push(storm)
+    }
+    :limit(event, written) => {
+      if @limits.size == max_limits { fail Problem.range }
+      @limits.push(LimitLine { line_number, event, written })
+    }
+  }
+}
+
+pub fn PlanFile.finish(self, pond: Pond) -> Plan {
+  if @storms.is_empty() or @limits.is_empty() { fail Rejection { problem: :incomplete } }
+  var limits = List<Limit>()
+  for line in @limits {
+    limit = line.resolve(@storms, pond) catch problem {
+      fail Rejection { problem, line_number: line.line_number }
+    }
+
+    limits.push(limit)
+  }
+
+  Plan { storms: @storms, limits }
+}
