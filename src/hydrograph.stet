@@ -52,6 +52,12 @@ pub fn Hydrograph.new(take readings: List<Reading>) -> Hydrograph {
 
 pub fn Hydrograph.last_time(self) -> Seconds { @readings[@readings.size - 1].time }
 
+pub fn Hydrograph.peak_flow(self) -> Flow {
+  var peak: Flow = 0
+  for reading in @readings { peak = max(peak, reading.flow) }
+  peak
+}
+
 // The index of the first reading, from `row` on, that isn't before `time`, or else of the last one.
 pub spec fn Hydrograph.row_reaching(self, time: Int, row: Int) -> Int {
   require 1 <= row < @readings.size
