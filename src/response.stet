@@ -10,7 +10,7 @@ pub data Figures { peak_inflow: Flow, peak_outflow: Int, peak_level: Level, spil
 pub type Response {
   pub readonly figures: Figures,
   peak_time: Seconds,
-  run: Run,
+  pub readonly run: Run,
   levels: List<Level>,  // at each second so far
 }
 
