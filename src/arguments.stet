@@ -5,6 +5,7 @@ import ./report { Step }
 import ./units { Seconds, max_seconds }
 
 pub const synopsis = "pondroute [--step N] [--tail N] POND HYDRO"
+pub const check_synopsis = "pondroute --check PLAN POND"
 
 pub data UsageError { reason: Text }
 
@@ -42,4 +43,29 @@ pub fn parse(words: [Setting]) -> Arguments {
   [pond, hydrograph] = paths else fail UsageError { reason: "expected two paths" }
   if pond == "-" { fail UsageError { reason: "POND can't be standard input" } }
   Arguments { step, tail: tail else 0, pond, hydrograph }
+}
+
+pub data CheckArguments { plan: Setting, pond: Setting }
+
+// Whether these are for `parse_check`, and not `parse`.
+pub fn asks_for_check(words: [Setting]) -> Bool { words.any(word => word == "--check") }
+
+pub fn parse_check(words: [Setting]) -> CheckArguments {
+  given = match words {
+    [option, plan, pond] if option == "--check" => CheckArguments { plan, pond }
+    [pond, option, plan] if option == "--check" => CheckArguments { plan, pond }
+    else => fail UsageError { reason: "expected --check PLAN, and one other path" }
+  }
+
+  for path in [given.plan, given.pond] {
+    if path.starts_with("--") {
+      fail UsageError { reason: "expected a path, and not {path}" }
+    }
+
+    if path == "-" {
+      fail UsageError { reason: "PLAN and POND can't be standard input" }
+    }
+  }
+
+  given
 }

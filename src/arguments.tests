@@ -37,3 +37,28 @@ test "usage errors" {
   )
   expect parse(words) fails UsageError { .. }
 }
+
+test "--check may stand before or after POND" {
+  words: List<Setting> = each(["--check", "-plan", "p"], ["p", "--check", "-plan"])
+  expect asks_for_check(words) and parse_check(words) == CheckArguments { plan: "-plan", pond: "p" }
+}
+
+test "usage errors with --check" {
+  words: List<Setting> = each(
+    ["--check"],
+    ["--check", "plan"],
+    ["p", "plan", "--check"],
+    ["--check", "plan", "p", "h"],
+    ["--check", "-", "p"],
+    ["--check", "plan", "-"],
+    ["--check", "--plan", "p"],
+    ["--check", "plan", "--help"],
+    ["--check", "--check", "p"],
+    ["--check", "plan", "--check", "plan", "p"],
+    ["--check", "plan", "p", "--step", "1"],
+    ["--tail", "0", "--check", "plan", "p"],
+    ["--tail", "--check", "p"],
+  )
+  expect asks_for_check(words)
+  expect parse_check(words) fails UsageError { .. }
+}

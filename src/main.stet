@@ -1,16 +1,24 @@
 // pondroute [--step N] [--tail N] POND HYDRO
+// pondroute --check PLAN POND
 //
-// Routes a storm through a detention pond. This module joins the parts, and words the failures.
+// Routes a storm through a detention pond, or checks the pond against a plan of storms and limits.
+// This module joins the parts, and words the failures.
 import io
 import system { Setting }
-import ./arguments { Arguments, UsageError, synopsis }
+import ./arguments { Arguments, CheckArguments, UsageError, check_synopsis, synopsis }
+import ./check_report { print_check }
+import ./design { Design, Storm }
 import ./expected
 import ./fields { Rejection }
+import ./hydrograph { Hydrograph }
 import ./hydrograph_file { HydrographFile }
 import ./input { read_lines }
+import ./plan_file { PlanFile }
+import ./pond { Pond }
 import ./pond_file { PondFile }
 import ./report { print_report }
 import ./scenario { Scenario }
+import ./units { Seconds, Volume, max_seconds }
 
 data Failure { exit_code: u8, word: Text, detail: Text }
 
@@ -27,6 +35,23 @@ fn naming_file<T>(name: Str, read_file: fn() -> T fails io.Error | Rejection) ->
   }
 }
 
+fn read_pond(name: Setting) -> (Pond, Volume) {
+  naming_file(name, () => {
+    var file = PondFile()
+    read_lines("{name}", (line_number, fields) => file.add_line(line_number, fields))
+    file.finish()
+  })
+}
+
+// Reads standard input if there's no path.
+fn read_hydrograph(name: Str, path: Path?, tail: Seconds) -> (Hydrograph, Seconds) {
+  naming_file(name, () => {
+    var file = HydrographFile()
+    read_lines(path, (_, fields) => file.add_line(fields))
+    file.finish(tail)
+  })
+}
+
 fn read_scenario(given: Arguments) -> Scenario {
   // What's routed is what the files gave, with the tail that was asked for.
   claim if succeeds {
@@ -41,40 +66,69 @@ fn read_scenario(given: Arguments) -> Scenario {
     }
   }
 
-  (pond, start_storage) = naming_file(given.pond, () => {
-    var file = PondFile()
-    read_lines("{given.pond}", (line_number, fields) => file.add_line(line_number, fields))
-    file.finish()
-  })
-
-  (hydrograph, end_time) = naming_file(given.hydrograph, () => {
-    path: Path? = if given.hydrograph == "-" { none } else { "{given.hydrograph}" }
-    var file = HydrographFile()
-    read_lines(path, (_, fields) => file.add_line(fields))
-    file.finish(given.tail)
-  })
-
+  (pond, start_storage) = read_pond(given.pond)
+  path: Path? = if given.hydrograph == "-" { none } else { "{given.hydrograph}" }
+  (hydrograph, end_time) = read_hydrograph(given.hydrograph, path, given.tail)
   Scenario { pond, start_storage, hydrograph, end_time }
 }
 
-fn run() {
-  given = arguments.parse(Env.args()) catch e {
-    fail Failure { exit_code: 2, word: "usage", detail: "{e.reason} ({synopsis})" }
+// R16 lets a plan name any file, so this is the one place where data chooses what's read.
+fn storm_path(plan: Setting, written: Str) -> Path {
+  system.any_path(
+    if written.starts_with("/") { written } else { "{plan.parent_folder()}/{written}" }
+  )
+}
+
+// Every storm is read before any is routed, so that a bad file is reported without a long wait.
+fn read_design(given: CheckArguments) -> Design {
+  (pond, start_storage) = read_pond(given.pond)
+  plan = naming_file(given.plan, () => {
+    var file = PlanFile()
+    read_lines("{given.plan}", (line_number, fields) => file.add_line(line_number, fields))
+    file.finish(pond)
+  })
+
+  var storms = List<Storm>()
+  for planned in plan.storms {
+    (hydrograph, _) = read_hydrograph(planned.path, storm_path(given.plan, planned.path), tail: 0)
+    scenario = Scenario { pond, start_storage, hydrograph, end_time: max_seconds }
+    storms.push(Storm { name: planned.name, event: planned.event, scenario })
   }
 
-  scenario = read_scenario(given)
-  print_report(scenario, given.step) catch _ {
-    fail Failure { exit_code: 5, word: "write", detail: "standard output" }
+  Design { storms, limits: plan.limits }
+}
+
+fn usage_failure(error: UsageError, form: Str) -> Failure {
+  Failure { exit_code: 2, word: "usage", detail: "{error.reason} ({form})" }
+}
+
+fn write_failure() -> Failure {
+  Failure { exit_code: 5, word: "write", detail: "standard output" }
+}
+
+// Returns the exit code.
+fn run() -> u8 {
+  words = Env.args()
+  if arguments.asks_for_check(words) {
+    given = arguments.parse_check(words) catch e { fail usage_failure(e, check_synopsis) }
+    design = read_design(given)
+    is_approved = print_check(design) catch _ { fail write_failure() }
+    return if is_approved { 0 } else { 1 }
   }
+
+  given = arguments.parse(words) catch e { fail usage_failure(e, synopsis) }
+  scenario = read_scenario(given)
+  print_report(scenario, given.step) catch _ { fail write_failure() }
+  0
 }
 
 // The list is the spec's Reach: no clock, randomness or network, and no file is changed.
-fn main() -> u8 uses Env.args, files.read, Stdin, Stdout, Log {
-  // A run that exits with 0 has printed all that the spec asks for the input it read, and no more.
-  claim if result == 0 {
+fn main() -> u8 uses Env.args, files.read, system.any_path, Stdin, Stdout, Log {
+  // A run that doesn't fail has printed all that the spec asks for the input it read, and no more.
+  claim if result <= 1 {
     any read_scenario(given) returned scenario {
-      io.printed() == expected.output(scenario, given.step)
-    }
+      result == 0 and io.printed() == expected.output(scenario, given.step)
+    } or read_design returned _
   }
 
   // The files, the step and the tail are those of the command line.
@@ -86,18 +140,30 @@ fn main() -> u8 uses Env.args, files.read, Stdin, Stdout, Log {
     any arguments.parse(_) returned parsed { given == parsed }
   }
 
-  // Standard error gets one report from a run that fails, and nothing from one that succeeds.
-  claim io.report.calls.size == if result == 0 { 0 } else { 1 }
+  claim before arguments.parse_check(words) {
+    any Env.args() returned args { words == args }
+  }
+
+  claim before read_design(given) {
+    any arguments.parse_check(_) returned parsed { given == parsed }
+  }
+
+  // Standard error gets one report from a run that fails, and nothing from any other.
+  claim io.report.calls.size == if result <= 1 { 0 } else { 1 }
   claim never uses Log except [io.report]
 
   // Bad input gives no results, and good input fails only if the output can't be written.
-  claim before io.write_stdout(_) { read_scenario returned _ }
+  claim before io.write_stdout(_) { read_scenario returned _ or read_design returned _ }
   claim never uses Stdout except [io.write_stdout]
   claim if read_scenario returned _ {
     result == if io.write_stdout failed _ { 5 } else { 0 }
   }
 
-  // Once both files have been accepted, nothing can crash. These all run before that.
+  claim if read_design returned _ {
+    if io.write_stdout failed _ { result == 5 } else { result <= 1 }
+  }
+
+  // Once every file has been accepted, nothing can crash. These all run before that.
   claim never panics except [
     read_lines,
     PondFile.finish,
@@ -107,8 +173,6 @@ fn main() -> u8 uses Env.args, files.read, Stdin, Stdout, Log {
   ]
 
   run() catch e {
-    return io.report(e.exit_code, "pondroute: {system.unquoted_line("{e.word}: {e.detail}")}")
+    io.report(e.exit_code, "pondroute: {system.unquoted_line("{e.word}: {e.detail}")}")
   }
-
-  0
 }

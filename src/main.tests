@@ -445,3 +445,259 @@ test "P7: nor does it out to the limits" (
   for edit reading in case.readings { reading.1 -= reading.1 % (parts_before + parts_after) }
   expect_extra_row_changes_nothing(case, choice, parts_before, parts_after)
 }
+
+// Runs the program on a machine that has these files.
+fn result_of(arguments: Str, files: [(Str, [u8])]) -> CommandResult {
+  var outcome = CommandResult {}
+  scenarios.run(main, autostart: false, files: files, () => { outcome = run_command(arguments) })
+  outcome
+}
+
+test "every limit is met with nothing to spare" with scenarios {
+  plan = """
+    # every limit is met with nothing to spare
+    release y10 8
+    freeboard y10 0.46
+    storm a y10 h.txt
+    dry y10 spillway
+    drain y10 0.534 1
+    drain y10 0.54 0
+
+    """
+  stdout = """
+    storm a 146.000 8.000 0.540000 0.000000
+    pass release y10 8.000 8.000 a
+    pass freeboard y10 0.460000 0.460000 a
+    pass dry y10 spillway 0.000000 a
+    pass drain y10 0.534000 1 1 a
+    pass drain y10 0.540000 0 0 a
+    verdict pass
+
+    """
+  outcome = result_of("--check plan.txt p.txt", [
+    ("p.txt", "stage 0 0\nstage 1 1\nweir crest 0.5 1 1\nweir spillway 0.54 1 1\nstart 0.4\n"),
+    ("h.txt", "0 146\n1 76\n2 0\n"),
+    ("plan.txt", plan),
+  ])
+  expect outcome == CommandResult { exit_code: 0, stdout }
+}
+
+test "a plan in another folder, with two events" with scenarios {
+  pond = """
+    stage 100 0
+    stage 101 300
+    stage 102 800
+    orifice low 100.05 7854 0.61
+    weir spillway 101.5 3 1.7
+
+    """
+  plan = """
+    storm 10-short y10 storms/10-short.txt
+    storm 10-long y10 storms/10-long.txt
+    storm 100-short y100 storms/100-short.txt
+    storm 100-long y100 storms/2027-01-06_site-A_100yr_000000360min.txt
+    release y10 25
+    dry y10 spillway
+    release y100 150
+    freeboard y100 0.3
+    dry y100 spillway
+    drain y100 100.05 86400
+
+    """
+  stdout = """
+    storm 10-short 300.000 18.727 100.829051 0.000000
+    storm 10-long 80.000 20.552 100.988278 0.000000
+    storm 100-short 800.000 237.278 101.619507 0.000000
+    storm 100-long 110.000 78.159 101.547140 0.000000
+    pass release y10 25.000 20.552 10-long
+    pass dry y10 spillway 0.511722 10-long
+    fail release y100 150.000 237.278 100-short
+    pass freeboard y100 0.300000 0.380493 100-short
+    fail dry y100 spillway -0.119507 100-short
+    pass drain y100 100.050000 86400 47042 100-long
+    verdict fail
+
+    """
+  outcome = result_of("p.txt --check job/plan.txt", [
+    ("p.txt", pond),
+    ("job/storms/10-short.txt", "0 0\n600 300\n1800 0\n"),
+    ("job/storms/10-long.txt", "0 0\n3600 80\n10800 0\n"),
+    ("job/storms/100-short.txt", "0 0\n600 800\n1800 0\n"),
+    ("job/storms/2027-01-06_site-A_100yr_000000360min.txt", "0 0\n7200 110\n21600 0\n"),
+    ("job/plan.txt", plan),
+  ])
+  expect outcome == CommandResult { exit_code: 1, stdout }
+}
+
+test "a spill fails the verdict, and a tie goes to the first storm" with scenarios {
+  plan = """
+    storm z big big.txt
+    storm s small small.txt
+    storm a big big.txt
+    release big 200
+    freeboard big 0
+    freeboard small 0.5
+
+    """
+  stdout = """
+    storm z 1200.000 200.000 1.000000 0.199000
+    storm s 100.000 0.000 0.100000 0.000000
+    storm a 1200.000 200.000 1.000000 0.199000
+    pass release big 200.000 200.000 z
+    pass freeboard big 0.000000 0.000000 z
+    pass freeboard small 0.500000 0.900000 s
+    verdict fail
+
+    """
+  outcome = result_of("--check plan.txt p.txt", [
+    ("p.txt", "stage 0 0\nstage 1 1\nweir w 0.99 1 1\n"),
+    ("big.txt", "0 1200\n1 1200\n"),
+    ("small.txt", "0 100\n1 100\n"),
+    ("plan.txt", plan),
+  ])
+  expect outcome == CommandResult { exit_code: 1, stdout }
+}
+
+test "a storm that never drains is the worst" with scenarios {
+  plan = """
+    storm a e a.txt
+    storm b e b.txt
+    storm c e c.txt
+    drain e -0.6 604800
+    drain e -0.5 3600
+    drain e 0 0
+    dry e low
+
+    """
+  stdout = """
+    storm a 200.000 0.000 -0.800000 0.000000
+    storm b 600.000 0.836 -0.400836 0.000000
+    storm c 900.000 1.677 -0.101677 0.000000
+    fail drain e -0.600000 604800 never b
+    pass drain e -0.500000 3600 479 c
+    pass drain e 0.000000 0 0 a
+    fail dry e low -0.398323 c
+    verdict fail
+
+    """
+  outcome = result_of("--check plan.txt p.txt", [
+    ("p.txt", "stage -1 0\nstage 0 1\norifice low -0.5 1000 0.6\n"),
+    ("a.txt", "0 200\n1 200\n"),
+    ("b.txt", "0 600\n1 600\n"),
+    ("c.txt", "0 900\n1 900\n"),
+    ("plan.txt", plan),
+  ])
+  expect outcome == CommandResult { exit_code: 1, stdout }
+}
+
+test "draining waits for a second burst, and not for rows of zero flow" with scenarios {
+  plan = """
+    storm one once one.txt
+    storm two twice two.txt
+    storm padded late padded.txt
+    drain once 0.1 30
+    drain twice 0.1 30
+    drain late 0.1 30
+
+    """
+  stdout = """
+    storm one 400.000 36.749 0.688587 0.000000
+    storm two 400.000 36.749 0.688587 0.000000
+    storm padded 400.000 36.749 0.688587 0.000000
+    pass drain once 0.100000 30 24 one
+    fail drain twice 0.100000 30 72 two
+    pass drain late 0.100000 30 24 padded
+    verdict fail
+
+    """
+  outcome = result_of("--check plan.txt p.txt", [
+    ("p.txt", "stage 0 0\nstage 1 1\norifice low 0 10000 1\n"),
+    ("one.txt", "0 0\n2 400\n4 0\n"),
+    ("two.txt", "0 0\n2 400\n4 0\n60 0\n62 200\n64 0\n"),
+    ("padded.txt", "0 0\n2 400\n4 0\n500 0\n"),
+    ("plan.txt", plan),
+  ])
+  expect outcome == CommandResult { exit_code: 1, stdout }
+}
+
+test "a limit with no storm comes before a later LEVEL, and any storm's file" with scenarios {
+  outcome = result_of("--check plan.txt p.txt", [
+    ("p.txt", "stage 0 0\nstage 1 1\nweir w 0.5 1 1\n"),
+    ("plan.txt", "storm a y10 nope.txt\ndry y10 w\nrelease y100 5\ndrain y10 2 60\n"),
+  ])
+  expect outcome == refusal(4, "unknown: plan.txt:3")
+}
+
+test "storms' files are read in plan order" with scenarios {
+  outcome = result_of("--check job/plan.txt p.txt", [
+    ("p.txt", "stage 0 0\nstage 1 1\n"),
+    ("job/a.txt", "0 1\n1 1\n"),
+    ("job/b.txt", "0 1\n5 1\n5 2\n"),
+    ("job/plan.txt", "storm a e a.txt\nstorm b e b.txt\nstorm c e nope.txt\nrelease e 5\n"),
+  ])
+  expect outcome == refusal(4, "order: b.txt:3")
+}
+
+test "--check takes no tail" with scenarios {
+  outcome = result_of("--check plan.txt --tail 60 p.txt", [
+    ("p.txt", "stage 0 0\nstage 1 1\n"),
+    ("h.txt", "0 1\n1 1\n"),
+    ("plan.txt", "storm a e h.txt\nrelease e 5\n"),
+  ])
+  expect outcome
+    == refusal(2, "usage: expected --check PLAN, and one other path ({check_synopsis})")
+}
+
+const plain_plan = "storm a e h.txt\nrelease e 0\n"
+
+const plain_check =
+  "storm a 1.000 0.000 0.001000 0.000000\npass release e 0.000 0.000 a\nverdict pass\n"
+
+test "a storm's path starts from PLAN's folder, unless it starts with a slash" with scenarios {
+  (plan, written, actual) = each(
+    ("plan.txt", "-", "-"),
+    ("job/plan.txt", "-", "job/-"),
+    ("job/plan.txt", "h.txt", "job/h.txt"),
+    ("./job//plan.txt", "./../other/./h.txt", "other/h.txt"),
+    ("job/plan.txt", "/storms/h.txt", "/storms/h.txt"),
+    ("/plan.txt", "storms/h.txt", "/storms/h.txt"),
+  )
+  outcome = result_of("--check {plan} p.txt", [
+    ("p.txt", plain_pond),
+    ("h.txt", "not this one"),
+    (plan.replace("./job//", "job/"), plain_plan.replace("h.txt", written)),
+    (actual, plain_storm),
+  ])
+  expect outcome == CommandResult { stdout: plain_check }
+}
+
+test "a check reads POND, then PLAN, then each storm" with scenarios {
+  (arguments, plan, expected) = each(
+    ("nope.txt bad.txt", "", refusal(4, "malformed: bad.txt:1")),
+    ("nope.txt p.txt", "", refusal(3, "missing: nope.txt")),
+    ("plan.txt p.txt", "storm a e nope.txt\n", refusal(4, "incomplete: plan.txt")),
+    ("plan.txt p.txt", "storm a e nope.txt\n\ndrain e 2 0", refusal(4, "range: plan.txt:3")),
+    ("plan.txt p.txt", "{plain_plan}storm b x ./nope.txt", refusal(3, "missing: ./nope.txt")),
+    ("plan.txt p.txt", "{plain_plan}storm b e h.txt\u{0}", refusal(3, "missing: h.txt\\x00")),
+    ("plan.txt p.txt", "storm b e late.txt\n{plain_plan}", refusal(4, "range: late.txt")),
+  )
+  outcome = result_of("--check {arguments}", [
+    ("p.txt", plain_pond),
+    ("plan.txt", plan),
+    ("h.txt", plain_storm),
+    ("bad.txt", "x"),
+    ("late.txt", "0 1\n604801 1"),
+  ])
+  expect outcome == expected
+}
+
+test "a check that can't be written is a failure, whatever its verdict" with scenarios {
+  plan = plain_plan + each("", "freeboard e 1")
+  files: List<(Str, [u8])> = [("p.txt", plain_pond), ("plan.txt", plan), ("h.txt", plain_storm)]
+  scenarios.run(main, autostart: false, files: files, () => {
+    process = start_command("--check plan.txt p.txt")
+    process.close_output()
+    expect process.wait_for_exit(1m) == 5
+    expect process.stderr() == "pondroute: write: standard output\n"
+  })
+}

@@ -18,19 +18,19 @@ fn fixed_point(count: Int, places: Size) -> Text {
   "{sign}{count.abs() / unit}.{(count.abs() % unit).zero_pad(places)}"
 }
 
-fn metres(micrometres: Int) -> Text {
+pub fn metres(micrometres: Int) -> Text {
   claim result == expected.six_decimals(micrometres)
 
   fixed_point(micrometres, 6)
 }
 
-fn cubic_metres(millilitres: Int) -> Text {
+pub fn cubic_metres(millilitres: Int) -> Text {
   claim result == expected.six_decimals(millilitres)
 
   fixed_point(millilitres, 6)
 }
 
-fn litres(millilitres: Int) -> Text {
+pub fn litres(millilitres: Int) -> Text {
   claim if millilitres >= 0 { result == expected.three_decimals(millilitres) }
 
   fixed_point(millilitres, 3)
