@@ -3,6 +3,7 @@ import random
 import system { FakeDisk }
 import tasks
 import server/scenarios { CommandResult, run_command, start_command }
+import ./check_model { CheckCase, ModelLimit, ModelStorm, drawn_check }
 import ./input_model { Filler, damage, interleaved, laid_out, lines_of, respell_numbers, stretched }
 import ./refusal_model { first_failure }
 import ./report { Step }
@@ -700,4 +701,79 @@ test "a check that can't be written is a failure, whatever its verdict" with sce
     expect process.wait_for_exit(1m) == 5
     expect process.stderr() == "pondroute: write: standard output\n"
   })
+}
+
+fn check_result(check: CheckCase, plan: Str) -> CommandResult {
+  var files: List<(Text, Text)> = [("p.txt", check.storms[0].case.pond_text()), ("plan.txt", plan)]
+  for i, storm in check.storms { files.push(("s{i}", storm.case.hydrograph_text())) }
+  result_of("--check plan.txt p.txt", files.map(((path, text)) => (path[..], text.bytes)))
+}
+
+// Returns the output.
+fn expect_model_check(seed: u64) -> Text {
+  var rng = random.new(seed)
+  check = drawn_check(seed)
+  var plan = lines_of(check.plan_text())
+  respell_numbers(edit rng, edit plan)
+  stdout = check.expected_output()
+  exit_code = if stdout.ends_with("verdict pass\n") { 0 } else { 1 }
+  expect check_result(check, laid_out(edit rng, plan)) == CommandResult { exit_code, stdout }
+  stdout
+}
+
+test "a check matches the model, however its plan is laid out" (seed: u64) with scenarios {
+  set_time_limit(120s)
+  _ = expect_model_check(seed)
+}
+
+test "the generated checks pass and fail in every way" with scenarios {
+  set_time_limit(120s)
+  output = List.filled_by(100, seed => expect_model_check(u64(seed))).join("")
+  for word in ["release", "freeboard", "dry", "drain"] {
+    expect output.count("pass {word}") >= 5 and output.count("fail {word}") >= 5
+  }
+
+  expect output.count("verdict pass") >= 5 and output.count(" never ") >= 5
+}
+
+// What a run with no --check gives for PEAK_OUTFLOW, PEAK_LEVEL and SPILL.
+fn figures_alone(case: Case) -> Text {
+  lines = lines_of(output_for(case, none))
+  "{lines[1][1]} {lines[0][1]} {lines[5][1]}"
+}
+
+test "P9: a storm's figures are those of routing it alone, with any tail" (seed: u64, tail: u8)
+    with scenarios {
+  set_time_limit(120s)
+  check = drawn_check(seed)
+  lines = lines_of(check_result(check, check.plan_text()).stdout)
+  for i, storm in check.storms {
+    expect lines[i][3..].join(" ") == figures_alone(Case { ..storm.case, tail })
+  }
+}
+
+test "P9: and so they are out to the limits" (drawn: WideDrawn) with scenarios {
+  case = drawn.case()
+  check = CheckCase {
+    storms: [ModelStorm { event: "e", case }],
+    limits: [ModelLimit { word: "release", event: "e" }],
+  }
+
+  lines = lines_of(check_result(check, check.plan_text()).stdout)
+  expect lines[0][3..].join(" ") == figures_alone(case)
+}
+
+test "P10: rows of zero flow after a storm has ended change nothing" (seed: u64, gaps: [u8; 2])
+    with scenarios {
+  set_time_limit(120s)
+  var check = drawn_check(seed)
+  for edit storm in check.storms { storm.case.readings[storm.case.readings.size - 1].1 = 0 }
+  expected = check_result(check, check.plan_text())
+  for gap in gaps {
+    for edit storm in check.storms {
+      storm.case.readings.push((storm.case.readings[storm.case.readings.size - 1].0 + 1 + gap, 0))
+    }
+
+    expect check_result(check, check.plan_text()) == expected
+  }
 }

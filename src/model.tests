@@ -158,7 +158,7 @@ pub fn ordinary_case(peak_flow: Int, start: Int?, tail: Int) -> Case {
   }
 }
 
-fn decimals(count: Int, places: Int) -> Text {
+pub fn decimals(count: Int, places: Int) -> Text {
   digits = count.abs().zero_pad(places + 1)
   point = digits.size - places
   "{if count < 0 { "-" } else { "" }}{digits[..point]}.{digits[point..]}"
@@ -214,7 +214,7 @@ fn last_passing(low: Int, high: Int, passes: fn(Int) -> Bool) -> Int {
 }
 
 // R3
-fn Case.level(self, v: Int) -> Int {
+pub fn Case.level(self, v: Int) -> Int {
   for i in reverse 1..@stages.size {
     (z0, v0) = @stages[i - 1]
     (z1, v1) = @stages[i]
@@ -263,10 +263,10 @@ pub fn Case.arrived(self, t: Int) -> Int {
   p / 2
 }
 
-data Second { storage: Int, inflow: Int = 0, outflow: Int = 0, spill: Int = 0 }
+pub data Second { storage: Int, inflow: Int = 0, outflow: Int = 0, spill: Int = 0 }
 
 // R4, R10 and R11. The list is indexed by time.
-fn Case.history(self) -> List<Second> {
+pub fn Case.history(self) -> List<Second> {
   capacity = @stages[@stages.size - 1].1
   start = if @start is some(level) {
     last_passing(-1, capacity, v => @level(v) < level) + 1
