@@ -5,7 +5,7 @@ import tasks
 import server/scenarios { CommandResult, run_command, start_command }
 import ./check_model { CheckCase, ModelLimit, ModelStorm, drawn_check }
 import ./input_model { Filler, damage, interleaved, laid_out, lines_of, respell_numbers, stretched }
-import ./refusal_model { first_failure }
+import ./refusal_model { first_failure, first_plan_failure }
 import ./report { Step }
 import ./model { Case, Drawn, WideDrawn, ordinary_case }
 
@@ -776,4 +776,35 @@ test "P10: rows of zero flow after a storm has ended change nothing" (seed: u64,
 
     expect check_result(check, check.plan_text()) == expected
   }
+}
+
+test "damaged plans fail as the model says, or not at all" with scenarios {
+  set_time_limit(120s)
+  storms = lines_of("storm a e h.txt\nstorm b 1 h.txt")
+  limits = lines_of("release e 5\nfreeboard 1 0.5\ndry e o0\ndrain e 0 60")
+  var verdicts = Set<Text>()
+  for seed in 0..1500 {
+    var rng = random.new(u64(seed))
+    var lines = storms[..1 + rng.below(2)] + limits[rng.below(4)..]
+    for _ in 0..seed % 4 { damage(edit rng, edit lines) }
+    plan = laid_out(edit rng, lines)
+    pond = "stage -1 0\nstage 1 1\nweir o0 0 1 1\n"
+    outcome = result_of("--check plan.txt p.txt", [
+      ("p.txt", pond),
+      ("plan.txt", plan),
+      ("h.txt", plain_storm),
+    ])
+    expected = first_plan_failure(plan)
+    if expected is some(message) {
+      expect outcome == refusal(if message.starts_with("missing") { 3 } else { 4 }, message)
+    } else {
+      expect outcome.stderr == ""
+      expect outcome.stdout.ends_with(["verdict pass\n", "verdict fail\n"][outcome.exit_code])
+    }
+
+    verdicts.add(expected?.cut(':').0 else "ok")
+  }
+
+  expect verdicts
+    == Set.of(["ok", "malformed", "range", "repeat", "incomplete", "unknown", "missing"])
 }

@@ -1,5 +1,5 @@
-// A model of which failure two files should get. It's written from SPEC.md and NOTES.md, and shares
-// no code with the program. It leaves out the limits on how many rows and outlets there may be.
+// A model of which failure the files should get. It's written from SPEC.md and NOTES.md, and shares
+// no code with the program. It leaves out the limits on how many lines of a kind there may be.
 
 // The limits are in thousandths of the unit that the file uses.
 table Kind    | has_sign: Bool | has_point: Bool | least: Int | most: Int {
@@ -11,6 +11,8 @@ table Kind    | has_sign: Bool | has_point: Bool | least: Int | most: Int {
   coefficient | false          | true            | 1          | 5000
   time        | false          | false           | 0          | 0
   flow        | false          | true            | 0          | 1_000_000_000
+  depth       | false          | true            | 0          | 1_000_000
+  seconds     | false          | false           | 0          | 604_800_000
 }
 
 data Refused { word: Text, line: Int? = none }
@@ -117,6 +119,41 @@ fn check_hydrograph(text: Str, tail: Int) {
   if times[times.size - 1] + tail > 604_800 { fail Refused { word: "range" } }
 }
 
+// The pond goes from -1 m to 1 m, and its one outlet is o0.
+fn check_plan(text: Str) {
+  var names = Set<Text>(), events = Set<Text>(), limits = List<(Int, List<Str>, i128)>()
+  for (line, fields) in numbered_lines(text) {
+    if fields[0] == "storm" {
+      _ = values_of(fields[1..max(fields.size - 1, 1)], [:name, :name], line)
+      if names.has(fields[1]) { fail Refused { word: "repeat", line } }
+      names.add(fields[1])
+      events.add(fields[2])
+      continue
+    }
+
+    kinds: List<Kind> = match fields[0] {
+      "release" => [:name, :flow]
+      "freeboard" => [:name, :depth]
+      "dry" => [:name, :name]
+      "drain" => [:name, :level, :seconds]
+      else => fail Refused { word: "malformed", line }
+    }
+
+    limits.push((line, fields, values_of(fields[1..], kinds, line)[1]))
+  }
+
+  if names.size == 0 or limits.size == 0 { fail Refused { word: "incomplete" } }
+  for (line, fields, value) in limits {
+    if not events.has(fields[1]) or (fields[0] == "dry" and fields[2] != "o0") {
+      fail Refused { word: "unknown", line }
+    }
+
+    if fields[0] == "drain" and not (-1000 <= value <= 1000) {
+      fail Refused { word: "range", line }
+    }
+  }
+}
+
 fn Refused.message(self, path: Str) -> Text {
   if @line is some(line) { "{@word}: {path}:{line}" } else { "{@word}: {path}" }
 }
@@ -125,5 +162,15 @@ fn Refused.message(self, path: Str) -> Text {
 pub fn first_failure(pond: Str, hydrograph: Str, tail: Int) -> Text? {
   check_pond(pond) catch e { return e.message("p.txt") }
   check_hydrograph(hydrograph, tail) catch e { return e.message("h.txt") }
+  none
+}
+
+// The same for a plan named plan.txt, where the only storm's file is a valid h.txt.
+pub fn first_plan_failure(plan: Str) -> Text? {
+  check_plan(plan) catch e { return e.message("plan.txt") }
+  for (_, fields) in numbered_lines(plan) {
+    if fields[0] == "storm" and fields[3] != "h.txt" { return "missing: {fields[3]}" }
+  }
+
   none
 }
