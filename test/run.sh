@@ -50,3 +50,26 @@ expect_failure 2 \
 code=0
 "$PROGRAM" pond storm > /dev/full 2> err || code=$?
 [ "$code $(cat err)" = '5 pondroute: write: standard output' ]
+
+# A plan's storms may be anywhere, by any name, and a pipe is read once.
+mkdir -p jobs/a
+ln -s jobs/a job
+cp storm jobs/up
+cp storm job/$'\xff'
+cp storm job/-
+long=$(printf './%.0s' {1..511})/-  # 1024 bytes
+for path in ../up ../../link "$PWD/storm" $'\xff' - "$long" /dev/fd/3; do
+  printf 'storm s e %s\nrelease e 200\n' "$path" > job/plan
+  code=0
+  "$PROGRAM" --check job/plan pond > out 2>&1 < /dev/null 3< <(cat storm) || code=$?
+  [ $code = 1 ]
+  diff - out <<'END'
+storm s 1200.000 200.000 1.000000 0.199000
+pass release e 200.000 200.000 s
+verdict fail
+END
+done
+
+printf 'storm s e ../a\nrelease e 200\n' > job/plan
+expect_failure 3 'missing: ../a' --check job/plan pond
+expect_failure 3 'missing: job' --check job pond
