@@ -52,9 +52,27 @@ pub fn Hydrograph.new(take readings: List<Reading>) -> Hydrograph {
 
 pub fn Hydrograph.last_time(self) -> Seconds { @readings[@readings.size - 1].time }
 
+// The greatest flow of the first `count` readings (R21).
+pub spec fn greatest_flow(readings: [Reading], count: Int) -> Int {
+  require 0 <= count <= readings.size
+
+  if count == 0 {
+    0
+  } else {
+    max(greatest_flow(readings, count - 1), readings[count - 1].flow)
+  }
+}
+
 pub fn Hydrograph.peak_flow(self) -> Flow {
+  claim result == greatest_flow(@readings, @readings.size)
+
   var peak: Flow = 0
-  for reading in @readings { peak = max(peak, reading.flow) }
+  for i, reading in @readings {
+    invariant peak == greatest_flow(@readings, i)
+
+    peak = max(peak, reading.flow)
+  }
+
   peak
 }
 

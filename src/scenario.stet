@@ -2,7 +2,10 @@
 // what a run is proved against, so they follow SPEC.md and never call the code that they judge.
 import ./hydrograph { Hydrograph }
 import ./pond { Pond }
+import ./stages
 import ./units { Seconds, Volume }
+
+part proofs/scenario
 
 // Everything that a run needs.
 pub data Scenario { pond: Pond, start_storage: Volume, hydrograph: Hydrograph, end_time: Seconds }
@@ -100,4 +103,27 @@ pub spec fn Scenario.first_time_above(self, level: Int, until: Int) -> Int? {
   if until < 0 { return none }
   if @first_time_above(level, until - 1) is some(earlier) { return earlier }
   if @level_at(until) > level { until } else { none }
+}
+
+// The figures of a whole run (R12, R13 and R21).
+pub spec fn Scenario.peak_level(self) -> Int { @level_at(@fullest_time(@end_time)) }
+pub spec fn Scenario.peak_outflow(self) -> Int { @leaving_in(@busiest_time(@end_time)) }
+pub spec fn Scenario.spill(self) -> Int { @spill_by(@end_time) }
+
+// The first second from which the water stays at or below `level`, as far as `until`.
+pub spec fn Scenario.drained_from(self, level: Int, until: Int) -> Int {
+  require until >= -1
+  decreases until + 1
+  claim 0 <= result <= until + 1
+  claim every t in result..=until { @level_at(t) <= level }
+  claim result == 0 or @level_at(result - 1) > level
+
+  if until == -1 or @level_at(until) > level { until + 1 } else { @drained_from(level, until - 1) }
+}
+
+// R20's value, where none is `never`.
+pub spec fn Scenario.drain_time(self, level: Int) -> Int? {
+  if @level_at(@end_time) > level { return none }
+  drained = @drained_from(level, @end_time)
+  if drained == 0 { 0 } else { drained - @fullest_time(@end_time) }
 }

@@ -1,6 +1,6 @@
 part of hydrograph
 
-proof fn times_rise(hydrograph: Hydrograph) {
+pub proof fn times_rise(hydrograph: Hydrograph) {
   claim every j in 0..hydrograph.readings.size {
     every i in 0..j { hydrograph.readings[i].time < hydrograph.readings[j].time }
   }
