@@ -1,10 +1,14 @@
 // Routes each of a design's storms, and finds the worst for each limit (R17 to R20, and R23).
-import ./design { Design, Storm }
+import ./design { Design, Storm, is_allowed, ranks_worse, value_of }
 import ./plan { Limit, Requirement }
 import ./response { Figures, Response }
 
 // Returns the value that a requirement gives a storm. Here and below, none is `never`.
 fn measure(requirement: Requirement, edit routed: Response) -> Int? {
+  claim routed.run.scenario == old routed.run.scenario
+  claim result == value_of(routed.run.scenario, requirement)
+  claim never panics
+
   peak_level = routed.figures.peak_level
   match requirement {
     :release(_) => routed.figures.peak_outflow
@@ -15,6 +19,8 @@ fn measure(requirement: Requirement, edit routed: Response) -> Int? {
 }
 
 pub fn meets(requirement: Requirement, value: Int?) -> Bool {
+  claim result == is_allowed(requirement, value)
+
   amount = value else return false
   match requirement {
     :release(most) => amount <= most
@@ -25,6 +31,8 @@ pub fn meets(requirement: Requirement, value: Int?) -> Bool {
 }
 
 fn is_worse(requirement: Requirement, value: Int?, than: Int?) -> Bool {
+  claim result == ranks_worse(requirement, value, than)
+
   other = than else return false
   amount = value else return true
   match requirement {
@@ -36,6 +44,19 @@ fn is_worse(requirement: Requirement, value: Int?, than: Int?) -> Bool {
 // A limit's worst storm, by its position in the plan, and the value that it gives that storm.
 pub data Worst { storm: Size, value: Int? }
 
+// This is the limit's worst storm among the first `count`, if it has any there.
+pub spec fn is_worst(found: Worst?, design: Design, limit: Limit, count: Int) -> Bool {
+  require 0 <= count <= design.storms.size
+
+  if design.worst_storm(limit, count) is some(position) {
+    found is some(worst)
+      and worst.storm == position
+      and worst.value == design.storms[position].value(limit.requirement)
+  } else {
+    found is none
+  }
+}
+
 // The figures of each storm, and the worst storm of each limit.
 pub data Assessment { figures: List<Figures>, worsts: List<Worst>, is_approved: Bool }
 
@@ -43,10 +64,19 @@ pub data Assessment { figures: List<Figures>, worsts: List<Worst>, is_approved: 
 // yet.
 fn add_storm(edit worsts: List<Worst?>, design: Design, position: Size) -> Figures {
   require worsts.size == design.limits.size, position < design.storms.size
+  proved require every i, limit in design.limits { is_worst(worsts[i], design, limit, position) }
+  claim worsts.size == design.limits.size
+  claim every i, limit in design.limits { is_worst(worsts[i], design, limit, position + 1) }
+  claim result.are_of(design.storms[position].scenario)
+  claim never panics
 
   storm = design.storms[position]
   var routed = Response(storm.scenario)
   for i, limit in design.limits {
+    invariant routed.run.scenario == storm.scenario and worsts.size == design.limits.size
+    invariant every j in 0..i { is_worst(worsts[j], design, design.limits[j], position + 1) }
+    invariant every j in i..worsts.size { is_worst(worsts[j], design, design.limits[j], position) }
+
     if limit.event != storm.event { continue }
     value = measure(limit.requirement, edit routed)
     if worsts[i] is some(worst) and not is_worse(limit.requirement, value, worst.value) { continue }
@@ -57,15 +87,41 @@ fn add_storm(edit worsts: List<Worst?>, design: Design, position: Size) -> Figur
 }
 
 pub fn assess(design: Design) -> Assessment {
-  var figures = List<Figures>(), found = List<Worst?>.filled(design.limits.size, none)
-  for position in 0..design.storms.size { figures.push(add_storm(edit found, design, position)) }
+  claim never panics
 
-  var worsts = List<Worst>(), is_approved = figures.all(each => each.spill == 0)
+  // P9: a storm's figures depend on nothing but its own scenario.
+  claim result.figures.size == design.storms.size
+  claim every i, storm in design.storms { result.figures[i].are_of(storm.scenario) }
+
+  // R22
+  claim result.worsts.size == design.limits.size
+  claim every i, limit in design.limits {
+    is_worst(result.worsts[i], design, limit, design.storms.size)
+  }
+
+  // P8
+  claim result.is_approved == design.is_approved()
+
+  var figures = List<Figures>(), found = List<Worst?>.filled(design.limits.size, none)
+  for position in 0..design.storms.size {
+    invariant figures.size == position and found.size == design.limits.size
+    invariant every i in 0..position { figures[i].are_of(design.storms[i].scenario) }
+    invariant every i, limit in design.limits { is_worst(found[i], design, limit, position) }
+
+    figures.push(add_storm(edit found, design, position))
+  }
+
+  var worsts = List<Worst>(), all_pass = true
   for i, limit in design.limits {
+    invariant worsts.size == i and every j in 0..i { found[j] == worsts[j] }
+    invariant all_pass == every j in 0..i { design.passes(design.limits[j]) }
+
     worst = found[i] else panic("every limit's event has a storm")
-    if not meets(limit.requirement, worst.value) { is_approved = false }
+    prove is_allowed(limit.requirement, worst.value) == design.passes(limit)
+    if not meets(limit.requirement, worst.value) { all_pass = false }
     worsts.push(worst)
   }
 
+  is_approved = all_pass and figures.all(each => each.spill == 0)
   Assessment { figures, worsts, is_approved }
 }
