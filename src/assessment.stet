@@ -3,8 +3,11 @@ import ./design { Design, Storm, is_allowed, ranks_worse, value_of }
 import ./plan { Limit, Requirement }
 import ./response { Figures, Response }
 
-// Returns the value that a requirement gives a storm. Here and below, none is `never`.
-fn measure(requirement: Requirement, edit routed: Response) -> Int? {
+// A flow, a time or the difference of two levels. Where it's optional, none is `never`.
+pub type Value = Int where it >= -11_000_000_000
+
+// Returns the value that a requirement gives a storm.
+fn measure(requirement: Requirement, edit routed: Response) -> Value? {
   claim routed.run.scenario == old routed.run.scenario
   claim result == value_of(routed.run.scenario, requirement)
   claim never panics
@@ -18,7 +21,7 @@ fn measure(requirement: Requirement, edit routed: Response) -> Int? {
   }
 }
 
-pub fn meets(requirement: Requirement, value: Int?) -> Bool {
+pub fn meets(requirement: Requirement, value: Value?) -> Bool {
   claim result == is_allowed(requirement, value)
 
   amount = value else return false
@@ -30,7 +33,7 @@ pub fn meets(requirement: Requirement, value: Int?) -> Bool {
   }
 }
 
-fn is_worse(requirement: Requirement, value: Int?, than: Int?) -> Bool {
+fn is_worse(requirement: Requirement, value: Value?, than: Value?) -> Bool {
   claim result == ranks_worse(requirement, value, than)
 
   other = than else return false
@@ -42,7 +45,7 @@ fn is_worse(requirement: Requirement, value: Int?, than: Int?) -> Bool {
 }
 
 // A limit's worst storm, by its position in the plan, and the value that it gives that storm.
-pub data Worst { storm: Size, value: Int? }
+pub data Worst { storm: Size, value: Value? }
 
 // This is the limit's worst storm among the first `count`, if it has any there.
 pub spec fn is_worst(found: Worst?, design: Design, limit: Limit, count: Int) -> Bool {

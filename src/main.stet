@@ -9,6 +9,7 @@ import ./arguments { Arguments, CheckArguments, UsageError, check_synopsis, syno
 import ./check_report { print_check }
 import ./design { Design, Storm }
 import ./expected
+import ./expected_check
 import ./fields { Rejection }
 import ./hydrograph { Hydrograph }
 import ./hydrograph_file { HydrographFile }
@@ -20,7 +21,8 @@ import ./report { print_report }
 import ./scenario { Scenario }
 import ./units { Seconds, Volume, max_seconds }
 
-data Failure { exit_code: u8, word: Text, detail: Text }
+// Exit codes 0 and 1 are for runs that gave their results.
+data Failure { exit_code: u8, word: Text, detail: Text } where exit_code >= 2
 
 // Runs `read_file`, and puts the file's name in any failure.
 fn naming_file<T>(name: Str, read_file: fn() -> T fails io.Error | Rejection) -> T {
@@ -81,6 +83,25 @@ fn storm_path(plan: Setting, written: Str) -> Path {
 
 // Every storm is read before any is routed, so that a bad file is reported without a long wait.
 fn read_design(given: CheckArguments) -> Design {
+  // The limits and the storms are the plan's, and each storm begins at the pond's start.
+  claim if succeeds {
+    any PlanFile.finish(_, _) returned plan {
+      result.limits == plan.limits
+        and result.storms.size == plan.storms.size
+        and every i, storm in result.storms {
+          storm.name == plan.storms[i].name and storm.event == plan.storms[i].event
+        }
+    }
+  }
+
+  claim if succeeds {
+    any PondFile.finish(_) returned (pond, start_storage) {
+      every storm in result.storms {
+        storm.scenario.pond == pond and storm.scenario.start_storage == start_storage
+      }
+    }
+  }
+
   (pond, start_storage) = read_pond(given.pond)
   plan = naming_file(given.plan, () => {
     var file = PlanFile()
@@ -89,7 +110,15 @@ fn read_design(given: CheckArguments) -> Design {
   })
 
   var storms = List<Storm>()
-  for planned in plan.storms {
+  for i, planned in plan.storms {
+    invariant storms.size == i
+    invariant every j, storm in storms {
+      storm.name == plan.storms[j].name
+        and storm.event == plan.storms[j].event
+        and storm.scenario.pond == pond
+        and storm.scenario.start_storage == start_storage
+    }
+
     (hydrograph, _) = read_hydrograph(planned.path, storm_path(given.plan, planned.path), tail: 0)
     scenario = Scenario { pond, start_storage, hydrograph, end_time: max_seconds }
     storms.push(Storm { name: planned.name, event: planned.event, scenario })
@@ -125,10 +154,18 @@ fn run() -> u8 {
 // The list is the spec's Reach: no clock, randomness or network, and no file is changed.
 fn main() -> u8 uses Env.args, files.read, system.any_path, Stdin, Stdout, Log {
   // A run that doesn't fail has printed all that the spec asks for the input it read, and no more.
-  claim if result <= 1 {
-    any read_scenario(given) returned scenario {
-      result == 0 and io.printed() == expected.output(scenario, given.step)
-    } or read_design returned _
+  claim if result <= 1 { read_scenario returned _ or read_design returned _ }
+  claim every read_scenario(given) returned scenario {
+    if result <= 1 { io.printed() == expected.output(scenario, given.step) }
+  }
+
+  claim every read_design(_) returned design {
+    if result <= 1 { io.printed() == expected_check.output(design) }
+  }
+
+  // P8
+  claim every read_design(_) returned design {
+    if result <= 1 { (result == 0) == design.is_approved() }
   }
 
   // The files, the step and the tail are those of the command line.

@@ -10,3 +10,6 @@ pub data Limit { event: Text, requirement: Requirement }
 pub data PlannedStorm { name: Text, event: Text, path: Text }
 
 pub data Plan { storms: List<PlannedStorm>, limits: List<Limit> }
+  where every limit in limits {
+    any storm in storms { storm.event == limit.event }
+  }

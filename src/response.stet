@@ -6,6 +6,7 @@ import ./units { Flow, Level, Seconds, max_seconds }
 
 // What a storm's line shows (R21). None of these can change once the hydrograph has ended.
 pub data Figures { peak_inflow: Flow, peak_outflow: Int, peak_level: Level, spill: Int }
+  where peak_outflow >= 0, spill >= 0
 
 // These are the figures that the spec gives the scenario's whole run.
 pub spec fn Figures.are_of(self, scenario: Scenario) -> Bool {

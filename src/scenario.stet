@@ -107,7 +107,13 @@ pub spec fn Scenario.first_time_above(self, level: Int, until: Int) -> Int? {
 
 // The figures of a whole run (R12, R13 and R21).
 pub spec fn Scenario.peak_level(self) -> Int { @level_at(@fullest_time(@end_time)) }
-pub spec fn Scenario.peak_outflow(self) -> Int { @leaving_in(@busiest_time(@end_time)) }
+
+pub spec fn Scenario.peak_outflow(self) -> Int {
+  claim result >= 0 by { leaving_covers_flow(self, @busiest_time(@end_time)) }
+
+  @leaving_in(@busiest_time(@end_time))
+}
+
 pub spec fn Scenario.spill(self) -> Int { @spill_by(@end_time) }
 
 // The first second from which the water stays at or below `level`, as far as `until`.
