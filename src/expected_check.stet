@@ -4,6 +4,9 @@ import ./design { Design, Storm }
 import ./expected { six_decimals, three_decimals }
 import ./hydrograph { greatest_flow }
 import ./plan { Limit, Requirement }
+import ./scenario
+
+part proofs/expected_check
 
 pub spec fn storm_line(storm: Storm) -> [u8] {
   readings = storm.scenario.hydrograph.readings

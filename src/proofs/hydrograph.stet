@@ -126,3 +126,47 @@ pub proof fn inflow_is_bounded(hydrograph: Hydrograph, time: Int) {
     inflow_never_falls(hydrograph, time)
   }
 }
+
+// `longer` is `shorter`, which ends at zero flow, followed by any rows of zero flow.
+pub spec fn is_padded(shorter: [Reading], longer: [Reading]) -> Bool {
+  1 <= shorter.size <= longer.size
+    and every i in 0..shorter.size { longer[i] == shorter[i] }
+    and every i in shorter.size - 1..longer.size { longer[i].flow == 0 }
+}
+
+proof fn padding_keeps_rows(shorter: [Reading], longer: [Reading], row: Int) {
+  require is_padded(shorter, longer), 0 <= row < longer.size
+  claim doubled_inflow(longer, row) == doubled_inflow(shorter, min(row, shorter.size - 1))
+  claim greatest_flow(longer, row + 1) == greatest_flow(shorter, min(row + 1, shorter.size))
+
+  if row > 0 { padding_keeps_rows(shorter, longer, row - 1) }
+}
+
+pub proof fn padding_keeps_peak(shorter: [Reading], longer: [Reading]) {
+  require is_padded(shorter, longer)
+  claim greatest_flow(longer, longer.size) == greatest_flow(shorter, shorter.size)
+
+  padding_keeps_rows(shorter, longer, longer.size - 1)
+}
+
+pub proof fn padding_keeps_inflow(shorter: Hydrograph, longer: Hydrograph, time: Int) {
+  require is_padded(shorter.readings, longer.readings), time >= 0
+  claim longer.exact_inflow(time) == shorter.exact_inflow(time)
+
+  times_rise(longer)
+  if time <= shorter.last_time() {
+    row = shorter.row_reaching(time, 1)
+    any_segment_will_do(longer, row, time)
+    padding_keeps_rows(shorter.readings, longer.readings, row - 1)
+  } else {
+    padding_keeps_inflow(shorter, longer, time - 1)
+    inflow_stops(shorter, time - 1)
+    inflow_stops(shorter, time)
+    if time <= longer.last_time() {
+      inflow_stays_between_readings(longer, longer.row_reaching(time, 1), time)
+    } else {
+      inflow_stops(longer, time - 1)
+      inflow_stops(longer, time)
+    }
+  }
+}

@@ -69,3 +69,29 @@ pub proof fn still_water_stays(scenario: Scenario, time: Int, later: Int) {
     hydrograph.inflow_stops(scenario.hydrograph, later)
   }
 }
+
+// The two differ only by rows of zero flow at the end of `longer`'s hydrograph.
+pub spec fn Scenario.is_padded_to(self, longer: Scenario) -> Bool {
+  @pond == longer.pond
+    and @start_storage == longer.start_storage
+    and @end_time == longer.end_time
+    and hydrograph.is_padded(@hydrograph.readings, longer.hydrograph.readings)
+}
+
+pub proof fn padding_keeps_run(a: Scenario, b: Scenario, level: Int, until: Int) {
+  require a.is_padded_to(b), until >= 0
+  claim every t in 0..=until { a.storage_at(t) == b.storage_at(t) }
+  claim every t in 1..=until { a.leaving_in(t) == b.leaving_in(t) }
+  claim a.spill_by(until) == b.spill_by(until)
+  claim a.fullest_time(until) == b.fullest_time(until)
+  claim until == 0 or a.busiest_time(until) == b.busiest_time(until)
+  claim a.drained_from(level, until) == b.drained_from(level, until)
+
+  if until > 0 {
+    padding_keeps_run(a, b, level, until - 1)
+    hydrograph.padding_keeps_inflow(a.hydrograph, b.hydrograph, until - 1)
+    hydrograph.padding_keeps_inflow(a.hydrograph, b.hydrograph, until)
+    prove a.storage_at(until) == b.storage_at(until)
+    prove a.outflow_in(until) == b.outflow_in(until) and a.spill_in(until) == b.spill_in(until)
+  }
+}
