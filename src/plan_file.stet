@@ -45,6 +45,17 @@ fn parse_line(fields: [List<u8>]) -> Line {
 // A limit that has yet to be checked against the pond, and the storms that may come later.
 data LimitLine { line_number: Int, event: Text, written: Written }
 
+// The limit is the one on this line, and any outlet is the pond's of that name.
+spec fn LimitLine.gives(self, limit: Limit, pond: Pond) -> Bool {
+  limit.event == @event and match @written {
+    :release(flow) => limit.requirement == :release(flow)
+    :freeboard(depth) => limit.requirement == :freeboard(depth)
+    :dry(name) =>
+      limit.requirement is :dry(outlet) and outlet.name == name and pond.outlets.has(outlet)
+    :drain(level, seconds) => limit.requirement == :drain(level, seconds)
+  }
+}
+
 fn LimitLine.resolve(self, storms: [PlannedStorm], pond: Pond) -> Limit {
   if not storms.any(storm => storm.event == @event) { fail Problem.unknown }
   requirement: Requirement = match @written {
@@ -87,6 +98,13 @@ pub fn PlanFile.add_line(edit self, line_number: Int, fields: [List<u8>]) {
 }
 
 pub fn PlanFile.finish(self, pond: Pond) -> Plan {
+  // No storm or limit is lost or changed.
+  claim if succeeds {
+    result.storms == @storms
+      and result.limits.size == @limits.size
+      and every i, line in @limits { line.gives(result.limits[i], pond) }
+  }
+
   if @storms.is_empty() or @limits.is_empty() { fail Rejection { problem: :incomplete } }
   var limits = List<Limit>()
   for line in @limits {
