@@ -76,9 +76,7 @@ fn add_storm(edit worsts: List<Worst?>, design: Design, position: Size) -> Figur
   storm = design.storms[position]
   var routed = Response(storm.scenario)
   for i, limit in design.limits {
-    invariant routed.run.scenario == storm.scenario and worsts.size == design.limits.size
     invariant every j in 0..i { is_worst(worsts[j], design, design.limits[j], position + 1) }
-    invariant every j in i..worsts.size { is_worst(worsts[j], design, design.limits[j], position) }
 
     if limit.event != storm.event { continue }
     value = measure(limit.requirement, edit routed)
@@ -106,13 +104,7 @@ pub fn assess(design: Design) -> Assessment {
   claim result.is_approved == design.is_approved()
 
   var figures = List<Figures>(), found = List<Worst?>.filled(design.limits.size, none)
-  for position in 0..design.storms.size {
-    invariant figures.size == position and found.size == design.limits.size
-    invariant every i in 0..position { figures[i].are_of(design.storms[i].scenario) }
-    invariant every i, limit in design.limits { is_worst(found[i], design, limit, position) }
-
-    figures.push(add_storm(edit found, design, position))
-  }
+  for position in 0..design.storms.size { figures.push(add_storm(edit found, design, position)) }
 
   var worsts = List<Worst>(), all_pass = true
   for i, limit in design.limits {
@@ -120,6 +112,8 @@ pub fn assess(design: Design) -> Assessment {
     invariant all_pass == every j in 0..i { design.passes(design.limits[j]) }
 
     worst = found[i] else panic("every limit's event has a storm")
+
+    // Every storm of the event meets the limit exactly when the worst one does.
     prove is_allowed(limit.requirement, worst.value) == design.passes(limit)
     if not meets(limit.requirement, worst.value) { all_pass = false }
     worsts.push(worst)

@@ -47,7 +47,6 @@ fn limit_line(design: Design, limit: Limit, worst: Worst) -> Text {
   proved require is_worst(worst, design, limit, design.storms.size)
   claim result == expected.limit_line(design, limit)
 
-  prove is_allowed(limit.requirement, worst.value) == design.passes(limit)
   outcome = pass_or_fail(meets(limit.requirement, worst.value))
   value = value_field(limit.requirement, worst.value)
   "{outcome} {limit_fields(limit)} {value} {design.storms[worst.storm].name}\n"

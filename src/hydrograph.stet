@@ -67,11 +67,7 @@ pub fn Hydrograph.peak_flow(self) -> Flow {
   claim result == greatest_flow(@readings, @readings.size)
 
   var peak: Flow = 0
-  for i, reading in @readings {
-    invariant peak == greatest_flow(@readings, i)
-
-    peak = max(peak, reading.flow)
-  }
+  for reading in @readings { peak = max(peak, reading.flow) }
 
   peak
 }

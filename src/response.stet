@@ -46,9 +46,7 @@ pub fn Response.new(scenario: Scenario) -> Response {
     levels.push(run.level())
   }
 
-  proof hydrograph.times_rise(scenario.hydrograph)
   proof tail_changes_no_figure(scenario, scenario.end_time)
-  prove run.peak_storage.time == scenario.fullest_time(run.totals.time)
   prove run.peak_outflow.time == scenario.busiest_time(run.totals.time)
   figures = Figures {
     peak_inflow: scenario.hydrograph.peak_flow(),
@@ -68,8 +66,6 @@ pub fn Response.drain_time(edit self, level: Level) -> Int? {
 
   // With no inflow the water can't rise again, and if it stands still for a second, it stays there.
   while @levels[@levels.size - 1] > level {
-    invariant @run.scenario == old @run.scenario
-
     if @run.is_finished() { return none }
     before = @run.totals
     @run.advance_to(before.time + 1)

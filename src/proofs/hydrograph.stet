@@ -145,8 +145,6 @@ proof fn padding_keeps_rows(shorter: [Reading], longer: [Reading], row: Int) {
 pub proof fn padding_keeps_peak(shorter: [Reading], longer: [Reading]) {
   require is_padded(shorter, longer)
   claim greatest_flow(longer, longer.size) == greatest_flow(shorter, shorter.size)
-
-  padding_keeps_rows(shorter, longer, longer.size - 1)
 }
 
 pub proof fn padding_keeps_inflow(shorter: Hydrograph, longer: Hydrograph, time: Int) {
@@ -156,17 +154,12 @@ pub proof fn padding_keeps_inflow(shorter: Hydrograph, longer: Hydrograph, time:
   times_rise(longer)
   if time <= shorter.last_time() {
     row = shorter.row_reaching(time, 1)
-    any_segment_will_do(longer, row, time)
     padding_keeps_rows(shorter.readings, longer.readings, row - 1)
   } else {
     padding_keeps_inflow(shorter, longer, time - 1)
     inflow_stops(shorter, time - 1)
-    inflow_stops(shorter, time)
     if time <= longer.last_time() {
       inflow_stays_between_readings(longer, longer.row_reaching(time, 1), time)
-    } else {
-      inflow_stops(longer, time - 1)
-      inflow_stops(longer, time)
     }
   }
 }

@@ -1,7 +1,7 @@
 part of pond
 
 // No outlet is below the pond's floor, so R10 can always fall back on a storage of 0.
-pub proof fn empty_pond_is_still(pond: Pond) { claim pond.exact_flow(0) == 0 }
+proof fn empty_pond_is_still(pond: Pond) { claim pond.exact_flow(0) == 0 }
 
 // Q never falls as the pond fills. This is what lets a search stand in for trying every volume.
 pub proof fn total_flow_rises(pond: Pond, less: Int, more: Int) {

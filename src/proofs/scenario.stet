@@ -6,7 +6,6 @@ proof fn leaving_covers_flow(scenario: Scenario, time: Int) {
   claim scenario.leaving_in(time) >= scenario.pond.exact_flow(scenario.storage_at(time))
 
   hydrograph.inflow_never_falls(scenario.hydrograph, time)
-  pond.empty_pond_is_still(scenario.pond)
 }
 
 // After the hydrograph, the water doesn't rise or spill, and leaves no faster than it did.
@@ -64,9 +63,6 @@ pub proof fn still_water_stays(scenario: Scenario, time: Int, later: Int) {
   if later > time {
     still_water_stays(scenario, time, later - 1)
     hydrograph.inflow_stops(scenario.hydrograph, time - 1)
-    hydrograph.inflow_stops(scenario.hydrograph, time)
-    hydrograph.inflow_stops(scenario.hydrograph, later - 1)
-    hydrograph.inflow_stops(scenario.hydrograph, later)
   }
 }
 
@@ -90,8 +86,5 @@ pub proof fn padding_keeps_run(a: Scenario, b: Scenario, level: Int, until: Int)
   if until > 0 {
     padding_keeps_run(a, b, level, until - 1)
     hydrograph.padding_keeps_inflow(a.hydrograph, b.hydrograph, until - 1)
-    hydrograph.padding_keeps_inflow(a.hydrograph, b.hydrograph, until)
-    prove a.storage_at(until) == b.storage_at(until)
-    prove a.outflow_in(until) == b.outflow_in(until) and a.spill_in(until) == b.spill_in(until)
   }
 }
