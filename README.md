@@ -1,8 +1,8 @@
 # pondroute
 
 Routes a storm's inflow hydrograph through a detention pond, a second at a time and in exact
-integers, and prints the peak level, the peak outflow and the water balance. SPEC.md gives the file
-formats, the rules and the failures.
+integers, and prints the peak level, the peak outflow and the water balance. It also checks a design
+against all its storms. SPEC.md gives the file formats, the rules and the failures.
 
 ## Running it
 
@@ -31,17 +31,38 @@ A week with 50 outlets takes a few seconds and about 12 MB, and the slowest pond
 30 s. Comments, blanks and leading zeros take no memory, however long they are. A number's other
 digits are held, so one that's far out of range needs a few times its size before it's refused.
 
+## Checking a design
+
+    pondroute --check PLAN POND
+
+PLAN lists each event's storms, and its `release`, `freeboard`, `dry` and `drain` limits. The check
+prints each storm's figures, each limit's worst storm, and a verdict. It exits with 0 for `pass` and
+1 for `fail`.
+
+    $ printf '0 146\n1 76\n2 0\n' > tmp/short.txt
+    $ printf 'storm short y10 short.txt\nrelease y10 5\ndrain y10 0.534 60\n' > tmp/plan.txt
+    $ tmp/pondroute --check tmp/plan.txt tmp/pond.txt
+    storm short 146.000 8.000 0.540000 0.000000
+    fail release y10 5.000 8.000 short
+    pass drain y10 0.534000 60 1 short
+    verdict fail
+
+A storm's path starts from PLAN's folder, and may lead to any file that you can read. Each storm
+takes about as long as routing it alone until it has drained. They're all read first, so 100 storms
+of 100,000 rows take 270 MB, and routing each for a week with 50 outlets took 4.5 minutes in all.
+
 ## What's proved
 
-The proofs start from the pond, the storm and the step that were read, and end at the bytes given to
-standard output. They hold for every input within the spec's limits.
+The proofs start from the pond, the storms, the limits and the step that were read, and end at the
+bytes given to standard output. They hold for every input within the spec's limits.
 
 **The output**
-- A run that exits with 0 has printed exactly the table and the summary that the spec's rules give,
-  byte for byte. So the summary doesn't depend on `--step` (half of P7).
-- Nothing goes to standard output until both files have been accepted. After that, nothing can
-  overflow or crash, and the run exits with 0, or with 5 if the output can't be written.
-- A run that succeeds writes nothing to standard error, and one that fails reports just once.
+- A single storm's run that exits with 0 has printed exactly the table and the summary that the
+  spec's rules give, byte for byte. So the summary doesn't depend on `--step` (half of P7).
+- Nothing goes to standard output until every file has been accepted. After that, nothing can
+  overflow or crash, and the run exits with 0, with 1 for `verdict fail`, or with 5 if the output
+  can't be written.
+- A run that exits with 0 or 1 writes nothing to standard error, and any other reports just once.
 - The program uses only its arguments, files that it reads, and the standard streams. The compiler
   checks that.
 
@@ -71,9 +92,21 @@ standard output. They hold for every input within the spec's limits.
   carry in the length of the run.
 - Finding the starting volume and routing up to any time always finish.
 
-The claims state the spec's rules as `spec fn`s: the seconds and peaks in src/scenario.stet, the text
-in src/expected.stet, and the formulas beside their code. That those say what SPEC.md says is a
-matter of reading them, and of the tests against the model. The same goes for the one-line helpers
+**A check**
+- One that exits with 0 or 1 has printed exactly the lines of R21 to R23, for every storm and limit
+  that was read. Each line's worst storm is the first in the plan that has the worst value.
+- The verdict is `pass`, and the exit code 0, exactly when every storm meets every limit of its
+  event and none spills (P8).
+- Each storm starts from the pond's start, and its figures are those of routing it alone, with any
+  tail or none (P9). That its hydrograph came from the right file is only tested.
+- A drain time is the one that routing to second 604800 gives, though the program stops sooner when
+  the water has drained or stands still.
+- Rows of zero flow, added to any storms that end at zero, change no byte of the output (P10).
+
+The claims state the spec's rules as `spec fn`s: the seconds, peaks and drain times in
+src/scenario.stet, the limits and the verdict in src/design.stet, the text in src/expected.stet and
+src/expected_check.stet, and the formulas beside their code. That those say what SPEC.md says is a
+matter of reading them, and of the tests against the models. The same goes for the one-line helpers
 that the claims share with the code, such as `Stages.capacity`, and the limits in src/units.stet.
 
 ## What's only tested
@@ -82,16 +115,18 @@ that the claims share with the code, such as `Stages.capacity`, and the limits i
   were written, that valid input is accepted, and which failure is reported, with its message and
   exit code. Generated files are laid out in the ways that the spec allows. They're also damaged,
   and the failure is compared with a model's (src/refusal_model.tests). The command line, unreadable
-  files and the limits on counts have examples.
+  files, storms' paths and the limits on counts have examples.
 - **That the claims are the spec.** The whole output is compared with that of a slow model, which
   shares no code with them (src/model.tests). It's run on generated storms of up to 18 seconds, in
   small ponds and out to the limits on stage rows, outlets, levels, volumes and flows. In an
   ordinary pond, it's run on two storms of hours and one of 3000 rows. R9 alone is compared over
-  segments of days.
+  segments of days. A check is compared with src/check_model.tests, on generated plans of up to 4
+  short storms and 4 limits in small ponds. Draining at the very end of the week has examples.
 - The summary and the rows balance when they're read back from the text (P6), and a redundant
   hydrograph row doesn't change the summary (the other half of P7).
 - That a megabyte of comment, blanks, leading zeros or junk is read under a memory limit of 300 KB.
-- The largest input, pipes and a full disk, by the scripts in test/.
+- The largest single storm, a plan of 100 storms and 100 limits, pipes and a full disk, by the
+  scripts in test/.
 
 ## What's checked at run time
 
