@@ -1,13 +1,12 @@
 # Notes
 
 ## Open questions about the spec
-- **Does a later `unknown` come before an earlier LEVEL that's outside the stages?** The order is
-  "`unknown` then LEVEL against the stages, line by line". That's read as one pass: the first line
-  with either fault is reported, and it's `unknown` if it has both. The alternative is to look
-  through the whole plan for `unknown` first.
-- **Should a PATH of `-` or `/dev/stdin` be refused?** PATH is "never standard input", and no failure
-  is given for it. So neither is special: `-` is the file of that name in PLAN's folder, and
-  `/dev/stdin` is opened like any other path.
+- **Should an allowance round a row that lies on the line between its neighbours?** The ticket rounds
+  the raised flows, and doesn't mention P7 (rule 6), by which such a row changes nothing. They clash:
+  at 10%, `0 0`, `2000 0.010` brings 11 L, but with `1000 0.005` added and rounded to 0.006 it would
+  bring 11.5 L. P7 is kept, so both bring 11 L (R25). The flow at such a row is then less than
+  0.001 L/s from its own rounded one. The alternative is to round every row, as a spreadsheet would,
+  and promise P7 only with no allowance.
 
 ## Rules that must always hold
 1. No water is gained or lost: what was in the pond plus what came in equals what left plus what
@@ -16,19 +15,22 @@
 3. Water goes over the bank only when the pond is full and the outlets can't carry the rest.
 4. The outlets pass what their formulas give at the pond's level, exactly, however large the pond.
 5. A run starts with the least water that reaches the `start` level.
-6. The summary depends on the storm and the pond, and not on `--step` or on redundant rows.
+6. The summary depends on the storm and the pond, and not on `--step` or on redundant rows, at any
+   allowance.
 7. Bad input gives no results: only one line, naming the first failure in the spec's order.
 8. A valid file is never too large for memory, however long its lines are.
 9. A check's verdict is `pass` exactly when every storm meets every limit of its event and none
    spills.
-10. Each storm's figures are those that routing it alone gives, whatever else the plan holds.
+10. Each storm's figures are those that routing it alone with the same allowance gives, whatever else
+    the plan holds.
 11. Within the limits on a hydrograph, adding rows of zero flow after one that ends at zero changes
     nothing in the check.
+12. An allowance of 0, or none, changes no result.
 
 ## Other rules
 - A failure's DETAIL is just `PATH` or `PATH:LINE`, with control characters other than tab
   escaped so that it stays one line. So are bytes that aren't UTF-8. For `usage` it's the reason and
-  the synopsis, which is the check's if any argument is `--check`. For `write` it's
+  the synopsis, which is the check's alone if any argument is `--check`. For `write` it's
   `standard output`.
 - A bad line is reported only once its file has been read to the end, since `missing` comes first.
   So a pipe that never ends gets no answer.
@@ -41,6 +43,7 @@
 - A reader that closes the output pipe early causes a `write` failure, whatever a check's verdict.
 - A storm's PATH may hold any bytes but spaces and tabs, and may leave PLAN's folder by `..` or a
   link. PLAN's folder is the one in the argument, even if PLAN is a link to somewhere else.
+- A file is read once for each storm that names it, so one pipe can't serve two allowances.
 - An event may have storms and no limits. They're still routed, and fail the verdict if they spill.
 - A drain LEVEL outside −1000 to 10000 m is a bad line, so it's reported before `incomplete` or
   `unknown`. A DEPTH isn't a level, so it can't start with `-`.
