@@ -9,5 +9,7 @@ pub type Flow = Int where 0 <= it <= 1_000_000_000                 // mL/s
 pub type Depth = Int where 0 <= it <= 1_000_000_000                // micrometres
 
 pub const max_seconds = 604_800
+pub const max_percent = 200
 
 pub type Seconds = Int where 0 <= it <= max_seconds
+pub type Percent = Int where 0 <= it <= max_percent
