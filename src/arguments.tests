@@ -1,16 +1,20 @@
 test "options may stand anywhere" {
-  expected = Arguments { step: 60, tail: 7, pond: "p", hydrograph: "-" }
-  expect parse(["--step", "60", "--tail", "7", "p", "-"]) == expected
-  expect parse(["p", "--tail", "000000000000000000000007", "-", "--step", "60"]) == expected
+  expected = Arguments { step: 60, tail: 7, allowance: 40, pond: "p", hydrograph: "-" }
+  expect parse(["--step", "60", "--tail", "7", "--uplift", "40", "p", "-"]) == expected
+  expect parse(["p", "--tail", "000000000000000000000007", "-", "--step", "60", "--uplift", "040"])
+    == expected
 }
 
-test "there's no table or tail by default, and one dash doesn't make an option" {
-  expect parse(["-p", "-h"]) == Arguments { step: none, tail: 0, pond: "-p", hydrograph: "-h" }
+test "there's no table, tail or allowance by default, and one dash doesn't make an option" {
+  expect parse(["-p", "-h"])
+    == Arguments { step: none, tail: 0, allowance: 0, pond: "-p", hydrograph: "-h" }
 }
 
 test "each option's limits are allowed" {
   expect parse(["p", "h", "--step", "1", "--tail", "604800"]).tail == 604_800
   expect parse(["p", "h", "--step", "604800", "--tail", "0"]).step == 604_800
+  expect parse(["--uplift", "0", "p", "h"]).allowance == 0
+  expect parse(["p", "--uplift", "200", "h"]).allowance == 200
 }
 
 test "usage errors" {
@@ -34,6 +38,13 @@ test "usage errors" {
     ["p", "h", "--step", "--tail", "1"],
     ["p", "h", "--step", "1", "--step", "1"],
     ["p", "h", "--tail", "0", "--tail", "0"],
+    ["p", "h", "--uplift"],
+    ["--uplift", "p", "h"],
+    ["p", "h", "--uplift", "201"],
+    ["p", "h", "--uplift", "-0"],
+    ["p", "h", "--uplift", "12.5"],
+    ["p", "h", "--uplift", "40%"],
+    ["p", "h", "--uplift", "0", "--uplift", "0"],
   )
   expect parse(words) fails UsageError { .. }
 }
@@ -58,6 +69,8 @@ test "usage errors with --check" {
     ["--check", "plan", "p", "--step", "1"],
     ["--tail", "0", "--check", "plan", "p"],
     ["--tail", "--check", "p"],
+    ["--check", "plan", "p", "--uplift", "0"],
+    ["--check", "plan", "--uplift"],
   )
   expect asks_for_check(words)
   expect parse_check(words) fails UsageError { .. }

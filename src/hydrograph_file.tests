@@ -1,7 +1,7 @@
 import ./line { split_fields }
 
-fn parse(text: Str, tail: Seconds) -> (Hydrograph, Seconds) {
-  var file = HydrographFile()
+fn parse(text: Str, tail: Seconds, allowance: Percent = 0) -> (Hydrograph, Seconds) {
+  var file = HydrographFile(allowance)
   for i, line in text.lines() {
     file.add_line(split_fields(line)) catch problem {
       fail Rejection { problem, line_number: i + 1 }
@@ -12,8 +12,8 @@ fn parse(text: Str, tail: Seconds) -> (Hydrograph, Seconds) {
 }
 
 // Returns "ok", or the problem and its line.
-fn verdict(text: Str, tail: Seconds = 0) -> Text {
-  _ = parse(text, tail) catch e {
+fn verdict(text: Str, tail: Seconds = 0, allowance: Percent = 0) -> Text {
+  _ = parse(text, tail, allowance) catch e {
     return if e.line_number is some(number) { "{e.problem.name} {number}" } else { e.problem.name }
   }
 
@@ -50,4 +50,19 @@ test "one row too many is out of range" {
   expect verdict(rows) == "ok"
   expect verdict(rows + "0 1") == "range 100001"
   expect verdict(rows + "100000 x") == "malformed 100001"
+}
+
+test "a raised flow has to be within the limit, once it's rounded" {
+  expect verdict("0 0\n1 800000", allowance: 25) == "ok"
+  expect verdict("0 0\n1 800000.001", allowance: 25) == "range 2"
+  expect verdict("0 0\n1 909090.909", allowance: 10) == "ok"  // 999999.9999
+  expect verdict("0 0\n1 990099.010", allowance: 1) == "ok"   // 1000000.0001
+  expect verdict("0 0\n1 990099.011", allowance: 1) == "range 2"
+}
+
+test "a flow that's raised too far is a failure of its own line" {
+  expect verdict("0 400000", allowance: 200) == "range 1"
+  expect verdict("0 0\n" + each("0 400000", "1 400000\nx", "1 400000\n2 800000"), allowance: 200)
+    == "range 2"
+  expect verdict("0 0\nx 400000", allowance: 200) == "malformed 2"
 }

@@ -1,4 +1,4 @@
-// pondroute [--step N] [--tail N] POND HYDRO
+// pondroute [--step N] [--tail N] [--uplift PERCENT] POND HYDRO
 // pondroute --check PLAN POND
 //
 // Routes a storm through a detention pond, or checks the pond against a plan of storms and limits.
@@ -19,7 +19,7 @@ import ./pond { Pond }
 import ./pond_file { PondFile }
 import ./report { print_report }
 import ./scenario { Scenario }
-import ./units { Seconds, Volume, max_seconds }
+import ./units { Percent, Seconds, Volume, max_seconds }
 
 // Exit codes 0 and 1 are for runs that gave their results.
 data Failure { exit_code: u8, word: Text, detail: Text } where exit_code >= 2
@@ -46,9 +46,14 @@ fn read_pond(name: Setting) -> (Pond, Volume) {
 }
 
 // Reads standard input if there's no path.
-fn read_hydrograph(name: Str, path: Path?, tail: Seconds) -> (Hydrograph, Seconds) {
+fn read_hydrograph(
+  name: Str,
+  path: Path?,
+  tail: Seconds,
+  allowance: Percent,
+) -> (Hydrograph, Seconds) {
   naming_file(name, () => {
-    var file = HydrographFile()
+    var file = HydrographFile(allowance)
     read_lines(path, (_, fields) => file.add_line(fields))
     file.finish(tail)
   })
@@ -70,7 +75,7 @@ fn read_scenario(given: Arguments) -> Scenario {
 
   (pond, start_storage) = read_pond(given.pond)
   path: Path? = if given.hydrograph == "-" { none } else { "{given.hydrograph}" }
-  (hydrograph, end_time) = read_hydrograph(given.hydrograph, path, given.tail)
+  (hydrograph, end_time) = read_hydrograph(given.hydrograph, path, given.tail, given.allowance)
   Scenario { pond, start_storage, hydrograph, end_time }
 }
 
@@ -119,7 +124,8 @@ fn read_design(given: CheckArguments) -> Design {
         and storm.scenario.start_storage == start_storage
     }
 
-    (hydrograph, _) = read_hydrograph(planned.path, storm_path(given.plan, planned.path), tail: 0)
+    (hydrograph, _) =
+      read_hydrograph(planned.path, storm_path(given.plan, planned.path), tail: 0, allowance: 0)
     scenario = Scenario { pond, start_storage, hydrograph, end_time: max_seconds }
     storms.push(Storm { name: planned.name, event: planned.event, scenario })
   }

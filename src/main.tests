@@ -294,7 +294,13 @@ fn read_in_little_memory(pond: Str, hydrograph: Str) -> Scenario {
   disk.files["h.txt"] = copy hydrograph.bytes
   with Fs, Disk, FileInfo, FileControl = take disk {
     tasks.isolated(limits: tasks.Limits { memory: little_memory }, () => {
-      read_scenario(Arguments { step: none, tail: 0, pond: "p.txt", hydrograph: "h.txt" })
+      read_scenario(Arguments {
+        step: none,
+        tail: 0,
+        allowance: 0,
+        pond: "p.txt",
+        hydrograph: "h.txt",
+      })
     })
   }
 }
@@ -807,4 +813,85 @@ test "damaged plans fail as the model says, or not at all" with scenarios {
 
   expect verdicts
     == Set.of(["ok", "malformed", "range", "repeat", "incomplete", "unknown", "missing"])
+}
+
+const weir_pond = "stage 0 0\nstage 1 1\nweir crest 0.5 1 1\nstart 0.4\n"
+const short_storm = "0 146\n1 76\n2 0\n"
+
+test "the table and the summary are those of the raised storm" with scenarios {
+  stdout = """
+    row 0 0.400000 0.400000 0.000000 0.000000 0.000000
+    row 1 0.510000 0.510000 0.111000 0.001000 0.000000
+    peak_level 0.510000 1
+    peak_outflow 1.000 1
+    start_storage 0.400000
+    inflow 0.111000
+    outflow 0.001000
+    spill 0.000000
+    end_storage 0.510000
+    outlet crest 1 1.000
+
+    """
+  expect_run("--uplift 50 --step 1 p.txt h.txt", weir_pond, "0 74\n1 74\n", CommandResult {
+    stdout,
+  })
+}
+
+test "raised flows are rounded before they're routed" with scenarios {
+  stdout = """
+    peak_level 0.015500 2000
+    peak_outflow 0.000 1
+    start_storage 0.000000
+    inflow 0.015500
+    outflow 0.000000
+    spill 0.000000
+    end_storage 0.015500
+
+    """
+  input = "0 0.005\n1000 0.004\n2000 0.015\n"
+  expect_run("p.txt - --uplift 10", plain_pond, "", CommandResult { stdout }, input: input)
+}
+
+test "P11: an allowance of 0 is the same as none" with scenarios {
+  stdout = """
+    peak_level 0.540000 2
+    peak_outflow 8.000 2
+    start_storage 0.400000
+    inflow 0.149000
+    outflow 0.015211
+    spill 0.000000
+    end_storage 0.533789
+    outlet crest 1 8.000
+
+    """
+  arguments = "p.txt {each("--uplift 0", "")} h.txt --tail 1"
+  expect_run(arguments, weir_pond, short_storm, CommandResult { stdout })
+}
+
+test "a flow that's raised past the limit is named by its line" with scenarios {
+  storm = "0 800000\n1 0\n2 800000.001\n"
+  expect_run("--uplift 25 p.txt h.txt", plain_pond, storm, refusal(4, "range: h.txt:3"))
+}
+
+test "P7: a row on the line changes nothing, though it would round off it" with scenarios {
+  storm = "0 0\n{each("", "1000 0.005\n")}2000 0.010\n"
+  outcome = result_of("--uplift 10 p.txt h.txt", [("p.txt", plain_pond), ("h.txt", storm)])
+  expect total(outcome.stdout, "inflow") == 11_000
+}
+
+test "a usage failure shows both forms, on one line" with scenarios {
+  reason = "--uplift needs a whole number from 0 to 200"
+  forms =
+    "pondroute [--step N] [--tail N] [--uplift PERCENT] POND HYDRO, or pondroute --check PLAN POND"
+  expect_run("p.txt h.txt --uplift 201", "", "", refusal(2, "usage: {reason} ({forms})"))
+}
+
+test "--check takes no --uplift" with scenarios {
+  outcome = result_of("--uplift 40 --check plan.txt p.txt", [
+    ("p.txt", weir_pond),
+    ("h.txt", short_storm),
+    ("plan.txt", "release y10 5\nstorm a y10 h.txt\n"),
+  ])
+  expect outcome
+    == refusal(2, "usage: expected --check PLAN, and one other path (pondroute --check PLAN POND)")
 }

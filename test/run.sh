@@ -44,8 +44,8 @@ mkdir folder
 expect_failure 3 'missing: folder' folder storm
 expect_failure 3 'missing: ' '' storm
 expect_failure 3 'missing: -' pond - < folder
-expect_failure 2 \
-  'usage: unknown or repeated option --help (pondroute [--step N] [--tail N] POND HYDRO)' --help
+forms='pondroute [--step N] [--tail N] [--uplift PERCENT] POND HYDRO, or pondroute --check PLAN POND'
+expect_failure 2 "usage: unknown or repeated option --help ($forms)" --help
 
 code=0
 "$PROGRAM" pond storm > /dev/full 2> err || code=$?
