@@ -124,8 +124,8 @@ fn read_design(given: CheckArguments) -> Design {
         and storm.scenario.start_storage == start_storage
     }
 
-    (hydrograph, _) =
-      read_hydrograph(planned.path, storm_path(given.plan, planned.path), tail: 0, allowance: 0)
+    path = storm_path(given.plan, planned.path)
+    (hydrograph, _) = read_hydrograph(planned.path, path, tail: 0, allowance: planned.allowance)
     scenario = Scenario { pond, start_storage, hydrograph, end_time: max_seconds }
     storms.push(Storm { name: planned.name, event: planned.event, scenario })
   }

@@ -895,3 +895,57 @@ test "--check takes no --uplift" with scenarios {
   expect outcome
     == refusal(2, "usage: expected --check PLAN, and one other path (pondroute --check PLAN POND)")
 }
+
+test "storms may name one file with different allowances" with scenarios {
+  pond = """
+    stage 100 0
+    stage 101 300
+    stage 102 800
+    orifice low 100.05 7854 0.61
+    weir spillway 101.5 3 1.7
+
+    """
+  plan = """
+    storm today y100 h.txt
+    storm future y100cc h.txt 40
+    storm most test h.txt 200
+    dry y100 spillway
+    release y100 22
+    release y100cc 22
+    freeboard y100cc 0.3
+
+    """
+  stdout = """
+    storm today 400.000 21.426 101.069794 0.000000
+    storm future 560.000 24.184 101.349191 0.000000
+    storm most 1200.000 692.077 101.756973 0.000000
+    pass dry y100 spillway 0.430206 today
+    pass release y100 22.000 21.426 today
+    fail release y100cc 22.000 24.184 future
+    pass freeboard y100cc 0.300000 0.650809 future
+    verdict fail
+
+    """
+  outcome = result_of("--check plan.txt p.txt", [
+    ("p.txt", pond),
+    ("h.txt", "0 0\n600 400\n1800 0\n"),
+    ("plan.txt", plan),
+  ])
+  expect outcome == CommandResult { exit_code: 1, stdout }
+}
+
+test "a bad allowance names the plan, and a flow that it raises too far names the storm's file"
+    with scenarios {
+  (plan, message) = each(
+    ("storm a y10 h.txt 200\nstorm a y10 h.txt 201\nrelease y10 5\n", "range: plan.txt:2"),
+    ("release y10 5\nstorm a y10 h.txt 12.5\n", "malformed: plan.txt:2"),
+    ("release y10 5\nstorm a y10 big.txt 25\nstorm b y10 big.txt 26\n", "range: big.txt:2"),
+  )
+  outcome = result_of("--check plan.txt p.txt", [
+    ("p.txt", weir_pond),
+    ("h.txt", short_storm),
+    ("big.txt", "0 0\n1 800000\n"),
+    ("plan.txt", plan),
+  ])
+  expect outcome == refusal(4, message)
+}

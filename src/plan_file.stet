@@ -6,7 +6,7 @@ import ./fields {
 import ./line { max_path_size }
 import ./plan { Limit, Plan, PlannedStorm, Requirement }
 import ./pond { Pond }
-import ./units { Depth, Flow, Level, Seconds }
+import ./units { Depth, Flow, Level, Percent, Seconds }
 
 const max_storms = 100
 const max_limits = 100
@@ -16,13 +16,23 @@ type Written = release(Flow) | freeboard(Depth) | dry(Text) | drain(Level, Secon
 
 type Line = storm(PlannedStorm) | limit(event: Text, Written)
 
+// Takes the fields after a storm's PATH.
+fn parse_allowance(fields: [List<u8>]) -> Percent {
+  match fields {
+    [] => 0
+    [percent] => in_range(Percent.of(whole(percent).value()))
+    else => fail Problem.malformed
+  }
+}
+
 // Each case reads all its fields before it checks a range, since `malformed` comes before `range`.
 fn parse_line(fields: [List<u8>]) -> Line {
   match fields {
-    ["storm", name, event, path] if path.size <= max_path_size => :storm(PlannedStorm {
+    ["storm", name, event, path, ..] if path.size <= max_path_size => :storm(PlannedStorm {
       name: parse_name(name),
       event: parse_name(event),
       path: system.decode_file_name(path),
+      allowance: parse_allowance(fields[4..]),
     })
     ["release", event, flow] =>
       :limit(parse_name(event), :release(in_range(Flow.of(thousandths(flow).value()))))

@@ -38,8 +38,8 @@ test "lines may come in any order, and limits may repeat" {
     "dry e w\nstorm a e ../a#\ndrain F -0.5 060\nrelease e 1.5\nfreeboard F 0.3\ndry e w\nstorm e F -"
   )
   expect plan.storms == [
-    PlannedStorm { name: "a", event: "e", path: "../a#" },
-    PlannedStorm { name: "e", event: "F", path: "-" },
+    PlannedStorm { name: "a", event: "e", path: "../a#", allowance: 0 },
+    PlannedStorm { name: "e", event: "F", path: "-", allowance: 0 },
   ]
   expect plan.limits == [
     Limit { event: "e", requirement: :dry(weir()) },
@@ -57,12 +57,23 @@ test "a path is kept as it's written, up to 1024 bytes" {
   expect verdict("storm a e {path}{each("0", "x", "0".repeat(2000))}\ndry e w") == "malformed 1"
 }
 
+test "a storm's allowance is its field after PATH, if it has one" {
+  zeros = "0".repeat(2000)
+  plan = parse("storm a e 40\nstorm b e h 0\nstorm c e h {zeros}40\nstorm d e h 200\ndry e w")
+  expect plan.storms.map(storm => storm.allowance) == [0, 0, 40, 200]
+}
+
 test "malformed lines" {
   line = each(
     "Storm b e h",
     "stage 0 0",
     "storm b e",
     "storm b e my storm",
+    "storm b e h 12.5",
+    "storm b e h -0",
+    "storm b e h 40%",
+    "storm b e h 40 40",
+    "storm b e h 40 # future",
     "storm b.c e h",
     "storm b {"e".repeat(33)} h",
     "release e",
@@ -89,6 +100,8 @@ test "each limit is allowed" {
 
 test "just past each limit is out of range" {
   line = each(
+    "storm b e h 201",
+    "storm b e h {"9".repeat(40)}",
     "release e 1000000.001",
     "release e {"9".repeat(40)}",
     "freeboard e 1000.001",
@@ -119,6 +132,8 @@ test "one storm or limit too many is out of range, before it's repeated" {
 }
 
 test "the first failure wins" {
+  expect verdict(each("storm a! e h 201", "storm a e {"x".repeat(1025)} 201", "storm a e h 201 1"))
+    == "malformed 1"
   expect verdict(each("drain e 99999 x", "release e! 9999999", "freeboard e! 9999"))
     == "malformed 1"
   expect verdict("drain e 10000.001 0") == "range 1"

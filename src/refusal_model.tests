@@ -13,6 +13,7 @@ table Kind    | has_sign: Bool | has_point: Bool | least: Int | most: Int {
   flow        | false          | true            | 0          | 1_000_000_000
   depth       | false          | true            | 0          | 1_000_000
   seconds     | false          | false           | 0          | 604_800_000
+  percent     | false          | false           | 0          | 200_000
 }
 
 data Refused { word: Text, line: Int? = none }
@@ -124,7 +125,9 @@ fn check_plan(text: Str) {
   var names = Set<Text>(), events = Set<Text>(), limits = List<(Int, List<Str>, i128)>()
   for (line, fields) in numbered_lines(text) {
     if fields[0] == "storm" {
-      _ = values_of(fields[1..max(fields.size - 1, 1)], [:name, :name], line)
+      if fields.size is not 4 | 5 { fail Refused { word: "malformed", line } }
+      percent = if fields.size == 4 { "0" } else { fields[4] }
+      _ = values_of([fields[1], fields[2], percent], [:name, :name, :percent], line)
       if names.has(fields[1]) { fail Refused { word: "repeat", line } }
       names.add(fields[1])
       events.add(fields[2])
