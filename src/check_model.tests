@@ -1,7 +1,7 @@
 // Generated plans, and a slow model of what a check should print for them. The model is written
 // from SPEC.md, on top of src/model.tests, and shares no code with the program.
 import random { Rng }
-import ./model { Case, CaseOutlet, Second, decimals }
+import ./model { Case, CaseOutlet, Second, decimals, raised }
 
 pub data ModelStorm { event: Text, case: Case }
 
@@ -70,7 +70,11 @@ fn ModelLimit.text(self, places: Int) -> Text {
 // Each storm's NAME is s0, s1 and so on, and so is its PATH.
 pub fn CheckCase.plan_text(self) -> Text {
   var text = @limits.map(limit => "{limit.text(3)}\n").join("")
-  for i, storm in @storms { text.add("storm s{i} {storm.event} s{i}\n") }
+  for i, storm in @storms {
+    percent = if storm.case.allowance > 0 { " {storm.case.allowance}" } else { "" }
+    text.add("storm s{i} {storm.event} s{i}{percent}\n")
+  }
+
   text
 }
 
@@ -79,7 +83,8 @@ pub fn CheckCase.expected_output(self) -> Text {
   runs = @storms.map(storm => routed(storm.case))
   var text = "", is_approved = true
   for i, run in runs {
-    inflow = @storms[i].case.readings.map(((_, flow)) => flow).max() else 0
+    case = @storms[i].case
+    inflow = case.readings.map(((_, flow)) => raised(flow, case.allowance)).max() else 0
     flows = "{decimals(inflow, 3)} {decimals(run.peak_outflow, 3)}"
     text.add(
       "storm s{i} {flows} {decimals(run.levels[run.peak_time], 6)} {decimals(run.spill, 6)}\n"
@@ -137,6 +142,7 @@ pub fn drawn_check(seed: u64) -> CheckCase {
   var case = small_pond(edit rng), storms = List<ModelStorm>(), limits = List<ModelLimit>()
   for i in 0..=rng.below(4) {
     if i == 0 or rng.below(4) > 0 {
+      case.allowance = rng.below(2) * rng.below(201)
       case.readings = []
       for row in 0..2 + rng.below(5) {
         time = if row == 0 { 0 } else { case.readings[row - 1].0 + 1 + rng.below(6) }

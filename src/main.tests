@@ -202,7 +202,7 @@ fn output_for(case: Case, step: Step?) -> Text {
   options = if step is some(n) { "--step {n}" } else { "" }
   var output = ""
   scenarios.run(main, autostart: false, files: [("p.txt", case.pond_text())], () => {
-    result = run_command("{options} --tail {case.tail} p.txt -", input: case.hydrograph_text())
+    result = run_command("{options} {case.options()} p.txt -", input: case.hydrograph_text())
     expect result.exit_code == 0 and result.stderr == ""
     output = result.stdout
   })
@@ -271,6 +271,20 @@ test "a storm of thousands of uneven rows matches the model" with scenarios {
   expect total(output, "spill") > 0
 }
 
+// Its flows are so close together that many rows fall on the line between their neighbours.
+test "a raised storm with straight and level runs of rows matches the model" with scenarios {
+  var rng = random.new(2), case = ordinary_case(0, start: none, tail: 0)
+  case.allowance = each(1, 10, 50, 137, 200)
+  case.readings = [(0, 5000)]
+  for _ in 1..200 {
+    (time, flow) = case.readings[case.readings.size - 1]
+    gap = 1 + rng.below(3)
+    case.readings.push((time + gap, flow + gap * 7 * (rng.below(3) - 1)))
+  }
+
+  _ = expect_model_output(case, step: 1)
+}
+
 test "the layout of the files doesn't change the output" (drawn: Drawn, seed: u64) with scenarios {
   var rng = random.new(seed)
   case = drawn.case()
@@ -281,7 +295,7 @@ test "the layout of the files doesn't change the output" (drawn: Drawn, seed: u6
   pond_text = laid_out(edit rng, pond)
   storm_text = laid_out(edit rng, storm)
   expected = CommandResult { stdout: case.expected_output(none) }
-  expect_run("p.txt --tail {case.tail} h.txt", pond_text, storm_text, expected)
+  expect_run("p.txt {case.options()} h.txt", pond_text, storm_text, expected)
 }
 
 const little_memory = 300_000
@@ -335,13 +349,13 @@ fn expect_model_verdict(case: Case, seed: u64, to_pond: Damages, to_storm: Damag
   for _ in 0..to_storm { damage(edit rng, edit storm) }
   pond_text = laid_out(edit rng, pond)
   storm_text = laid_out(edit rng, storm)
-  expected = first_failure(pond_text, storm_text, case.tail)
+  expected = first_failure(pond_text, storm_text, case.tail, case.allowance)
   scenarios.run(
     main,
     autostart: false,
     files: [("p.txt", pond_text), ("h.txt", storm_text)],
     () => {
-      result = run_command("--tail {case.tail} p.txt h.txt")
+      result = run_command("{case.options()} p.txt h.txt")
       if expected is some(message) {
         expect result == refusal(4, message)
       } else {
@@ -786,7 +800,7 @@ test "P10: rows of zero flow after a storm has ended change nothing" (seed: u64,
 
 test "damaged plans fail as the model says, or not at all" with scenarios {
   set_time_limit(120s)
-  storms = lines_of("storm a e h.txt\nstorm b 1 h.txt")
+  storms = lines_of("storm a e h.txt\nstorm b 1 h.txt{each("", " 200")}")
   limits = lines_of("release e 5\nfreeboard 1 0.5\ndry e o0\ndrain e 0 60")
   var verdicts = Set<Text>()
   for seed in 0..1500 {

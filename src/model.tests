@@ -8,6 +8,7 @@ data Amount { digits: Digits, zeros: Zeros }
 type Digits = Int where 1 <= it <= 999
 type Zeros = Int where 0 <= it <= 3
 type Gap = Int where 1 <= it <= 4
+type Allowance = Int where 1 <= it <= 200
 
 fn Amount.value(self) -> Int { @digits * 10.pow(@zeros) }
 
@@ -24,17 +25,19 @@ pub data Drawn {
   second_reading: (Gap, Amount?),
   more_readings: [(Gap, Amount?)?; 2],
   tail: Gap?,
+  allowance: Allowance?,
 }
 
 pub data CaseOutlet { is_weir: Bool, level: Int, size: Int, coefficient: Int }
 
-// A valid input, in R1's units.
+// A valid input, in R1's units. The readings are as they're written.
 pub data Case {
   stages: List<(Int, Int)>,
   outlets: List<CaseOutlet>,
   start: Int?,
   readings: List<(Int, Int)>,
   tail: Int,
+  allowance: Int = 0,
 }
 
 pub fn Drawn.case(self) -> Case {
@@ -65,7 +68,7 @@ pub fn Drawn.case(self) -> Case {
   }
 
   start = @start_height.map(height => floor + depth_mm * height / 255 * 1000)
-  Case { stages, outlets, start, readings, tail: @tail else 0 }
+  Case { stages, outlets, start, readings, tail: @tail else 0, allowance: @allowance else 0 }
 }
 
 type StageCount = Int where 2 <= it <= 1000
@@ -73,7 +76,13 @@ type OutletCount = Int where 0 <= it <= 50
 type ReadingCount = Int where 2 <= it <= 8
 
 // What a test generates to reach the limits on rows, outlets, levels, volumes and flows.
-pub data WideDrawn { seed: u64, stages: StageCount, outlets: OutletCount, readings: ReadingCount }
+pub data WideDrawn {
+  seed: u64,
+  stages: StageCount,
+  outlets: OutletCount,
+  readings: ReadingCount,
+  allowance: Allowance? = none,
+}
 
 // A number from `low` to `high`. Each end is likely, and so is every size in between.
 fn any_size(edit rng: Rng, low: Int, high: Int) -> Int {
@@ -118,13 +127,15 @@ pub fn WideDrawn.case(self) -> Case {
     })
   }
 
+  allowance = @allowance else 0
+  greatest_flow = last_passing(0, 1_000_000_000, flow => raised(flow, allowance) <= 1_000_000_000)
   var readings = List<(Int, Int)>()
   for time in rising(edit rng, @readings, 0, @readings + rng.below(8)) {
-    readings.push((time, any_size(edit rng, 0, 1_000_000_000)))
+    readings.push((time, any_size(edit rng, 0, greatest_flow)))
   }
 
   start: Int? = if rng.below(4) == 0 { none } else { any_size(edit rng, floor, bank) * 1000 }
-  Case { stages, outlets, start, readings, tail: rng.below(4) }
+  Case { stages, outlets, start, readings, tail: rng.below(4), allowance }
 }
 
 // A pond such as an engineer would draw: 2.4 m deep, holding 4,980 m³, with two orifices and an
@@ -186,6 +197,10 @@ pub fn Case.pond_text(self) -> Text {
   text
 }
 
+pub fn Case.options(self) -> Text {
+  "--tail {@tail}" + if @allowance > 0 { " --uplift {@allowance}" } else { "" }
+}
+
 pub fn Case.hydrograph_text(self) -> Text {
   @readings.map(((time, flow)) => "{time} {decimals(flow, 3)}\n").join("")
 }
@@ -245,6 +260,28 @@ fn Case.flow(self, v: Int) -> Int {
   @outlets.sum(outlet => outlet.flow(level))
 }
 
+// R24
+pub fn raised(flow: Int, percent: Int) -> Int {
+  hundredths = flow * percent
+  flow + hundredths / 100 + Int(hundredths % 100 >= 50)
+}
+
+// R24 and R25: the same case, with its allowance worked into its readings.
+fn Case.with_raised_readings(self) -> Case {
+  if @allowance == 0 { return self }
+  var corners = List<(Int, Int)>()
+  for (t2, q2) in @readings {
+    if corners.last_items(2) is [(t0, q0), (t1, q1)]
+        and q1 * (t2 - t0) == q0 * (t2 - t1) + q2 * (t1 - t0) {
+      _ = corners.pop()
+    }
+
+    corners.push((t2, q2))
+  }
+
+  Case { ..self, readings: corners.map(((t, q)) => (t, raised(q, @allowance))), allowance: 0 }
+}
+
 // R9
 pub fn Case.arrived(self, t: Int) -> Int {
   var p = 0
@@ -274,9 +311,10 @@ pub fn Case.history(self) -> List<Second> {
     0
   }
 
+  storm = @with_raised_readings()
   var history: List<Second> = [Second { storage: start }]
   for t in 1..=@readings[@readings.size - 1].0 + @tail {
-    inflow = @arrived(t) - @arrived(t - 1)
+    inflow = storm.arrived(t) - storm.arrived(t - 1)
     a = history[t - 1].storage + inflow
     storage = last_passing(0, capacity, v => v + @flow(v) <= a)
     outflow = if storage < capacity { a - storage } else { @flow(storage) }

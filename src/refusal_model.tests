@@ -107,10 +107,12 @@ fn check_pond(text: Str) {
   }
 }
 
-fn check_hydrograph(text: Str, tail: Int) {
+fn check_hydrograph(text: Str, tail: Int, percent: Int) {
   var times = List<i128>()
   for (line, fields) in numbered_lines(text) {
-    time = values_of(fields, [:time, :flow], line)[0] / 1000
+    values = values_of(fields, [:time, :flow], line)
+    time = values[0] / 1000
+    if values[1] * (100 + percent) >= 100_000_000_050 { fail Refused { word: "range", line } }
     if times.is_empty() and time != 0 { fail Refused { word: "range", line } }
     if times.any(earlier => earlier >= time) { fail Refused { word: "order", line } }
     times.push(time)
@@ -162,9 +164,9 @@ fn Refused.message(self, path: Str) -> Text {
 }
 
 // Returns `WORD: DETAIL` for files named p.txt and h.txt, or none if they're valid.
-pub fn first_failure(pond: Str, hydrograph: Str, tail: Int) -> Text? {
+pub fn first_failure(pond: Str, hydrograph: Str, tail: Int, percent: Int) -> Text? {
   check_pond(pond) catch e { return e.message("p.txt") }
-  check_hydrograph(hydrograph, tail) catch e { return e.message("h.txt") }
+  check_hydrograph(hydrograph, tail, percent) catch e { return e.message("h.txt") }
   none
 }
 
