@@ -1,13 +1,47 @@
 // Raises a storm by a climate allowance (R24 and R25).
-import ./hydrograph { Reading }
+import ./hydrograph { Reading, is_padded }
 import ./units { Flow, Percent }
 
+part proofs/allowance
+
 // The result may be past the limit on flows.
-pub fn raised_flow(flow: Flow, allowance: Percent) -> Int { (flow * (100 + allowance) + 50) / 100 }
+pub fn raised_flow(flow: Flow, allowance: Percent) -> Int {
+  // It's the nearest to the exact flow, and the higher on a tie.
+  claim -50 < 100 * result - flow * (100 + allowance) <= 50
+
+  // An allowance never makes a storm look milder.
+  claim result >= flow
+
+  (flow * (100 + allowance) + 50) / 100
+}
+
+pub spec fn can_raise(written: [Reading], allowance: Percent) -> Bool {
+  every reading in written { raised_flow(reading.flow, allowance) <= 1_000_000_000 }
+}
+
+// R25: the row is on the line that joins its neighbours, and that line isn't level.
+spec fn lies_on_slope(written: [Reading], row: Int) -> Bool {
+  if row <= 0 or row >= written.size - 1 { return false }
+  (a, b, c) = (written[row - 1], written[row], written[row + 1])
+  a.flow != b.flow
+    and b.flow * (c.time - a.time) == a.flow * (c.time - b.time) + c.flow * (b.time - a.time)
+}
+
+// What the first `count` of the written rows become.
+pub spec fn raised_rows(written: [Reading], allowance: Percent, count: Int) -> [Reading] {
+  require can_raise(written, allowance), 0 <= count <= written.size
+
+  if count == 0 { return [] }
+  earlier = raised_rows(written, allowance, count - 1)
+  if allowance > 0 and lies_on_slope(written, count - 1) { return earlier }
+  row = written[count - 1]
+  earlier + [Reading { time: row.time, flow: raised_flow(row.flow, allowance) }]
+}
 
 // Whether the reading at `row` is partway along a straight rise or fall.
 fn is_mid_slope(readings: [Reading], row: Int) -> Bool {
   require 0 <= row < readings.size
+  claim result == lies_on_slope(readings, row)
 
   if row == 0 or row == readings.size - 1 { return false }
   (before, here, after) = (readings[row - 1], readings[row], readings[row + 1])
@@ -20,9 +54,21 @@ fn is_mid_slope(readings: [Reading], row: Int) -> Bool {
 // off a sloping line, so there it's left out. A level line stays level.
 pub fn raised_readings(written: [Reading], allowance: Percent) -> List<Reading> {
   require every reading in written { Flow.of(raised_flow(reading.flow, allowance)) is not none }
+  claim result == raised_rows(written, allowance, written.size)
+
+  // P11
+  claim if allowance == 0 { result == written }
+
+  // The storm still ends when it did.
+  claim if written.size > 0 {
+    result.size > 0 and result[result.size - 1].time == written[written.size - 1].time
+  }
 
   var raised = List<Reading>()
   for row, reading in written {
+    invariant raised == raised_rows(written, allowance, row)
+    invariant if allowance == 0 { raised == written[..row] }
+
     if allowance > 0 and is_mid_slope(written, row) { continue }
     raised.push(Reading { time: reading.time, flow: raised_flow(reading.flow, allowance) })
   }

@@ -1,6 +1,6 @@
 import ./units { Seconds }
 
-fn raised_rows(rows: [(Seconds, Flow)], allowance: Percent) -> List<(Seconds, Flow)> {
+fn raised_pairs(rows: [(Seconds, Flow)], allowance: Percent) -> List<(Seconds, Flow)> {
   written = rows.map(((time, flow)) => Reading { time, flow })
   raised_readings(written, allowance).map(reading => (reading.time, reading.flow))
 }
@@ -12,24 +12,24 @@ test "a flow is raised to the nearest mL/s, and halves go up" {
 }
 
 test "times are unchanged" {
-  expect raised_rows([(0, 5), (1000, 4), (2000, 15)], 10) == [(0, 6), (1000, 4), (2000, 17)]
+  expect raised_pairs([(0, 5), (1000, 4), (2000, 15)], 10) == [(0, 6), (1000, 4), (2000, 17)]
 }
 
 test "rows along a straight rise or fall aren't rounded off it" {
-  expect raised_rows([(0, 0), (1, 5), (3, 15), (4, 20), (7, 5), (8, 0)], 10)
+  expect raised_pairs([(0, 0), (1, 5), (3, 15), (4, 20), (7, 5), (8, 0)], 10)
     == [(0, 0), (4, 22), (8, 0)]
 }
 
 test "a row that's just off the line is raised like any other" {
-  expect raised_rows([(0, 0), (1, 5), (2, 11)], 10) == [(0, 0), (1, 6), (2, 12)]
-  expect raised_rows([(0, 0), (1, 5), (3, 10)], 10) == [(0, 0), (1, 6), (3, 11)]
+  expect raised_pairs([(0, 0), (1, 5), (2, 11)], 10) == [(0, 0), (1, 6), (2, 12)]
+  expect raised_pairs([(0, 0), (1, 5), (3, 10)], 10) == [(0, 0), (1, 6), (3, 11)]
 }
 
 test "a level top stays level" {
-  expect raised_rows([(0, 0), (1, 5), (2, 5), (3, 5)], 10) == [(0, 0), (1, 6), (2, 6), (3, 6)]
+  expect raised_pairs([(0, 0), (1, 5), (2, 5), (3, 5)], 10) == [(0, 0), (1, 6), (2, 6), (3, 6)]
 }
 
 test "an allowance of 0 changes no row" {
   rows: List<(Seconds, Flow)> = [(0, 0), (1, 5), (2, 10), (604_800, 1_000_000_000)]
-  expect raised_rows(rows, 0) == rows
+  expect raised_pairs(rows, 0) == rows
 }

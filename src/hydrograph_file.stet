@@ -35,6 +35,18 @@ pub fn HydrographFile.finish(self, tail: Seconds) -> (Hydrograph, Seconds) {
     }
   }
 
+  // At any allowance, it's all the written rows that are raised, and by this file's allowance.
+  claim if succeeds {
+    any raised_readings(written, allowance) returned readings {
+      allowance == @allowance
+        and result.0.readings == readings
+        and written.size == @rows.size
+        and every i, row in @rows {
+          written[i].time == row.time.value() and written[i].flow == row.flow
+        }
+    }
+  }
+
   // R10
   claim if succeeds {
     result.1 == result.0.readings[result.0.readings.size - 1].time + tail

@@ -60,7 +60,7 @@ fn read_hydrograph(
 }
 
 fn read_scenario(given: Arguments) -> Scenario {
-  // What's routed is what the files gave, with the tail that was asked for.
+  // What's routed is what the files gave, with the tail and the allowance that were asked for.
   claim if succeeds {
     any PondFile.finish(_) returned (pond, start_storage) {
       result.pond == pond and result.start_storage == start_storage
@@ -68,8 +68,11 @@ fn read_scenario(given: Arguments) -> Scenario {
   }
 
   claim if succeeds {
-    any HydrographFile.finish(_, tail) returned (hydrograph, end_time) {
-      tail == given.tail and result.hydrograph == hydrograph and result.end_time == end_time
+    any HydrographFile.finish(file, tail) returned (hydrograph, end_time) {
+      file.allowance == given.allowance
+        and tail == given.tail
+        and result.hydrograph == hydrograph
+        and result.end_time == end_time
     }
   }
 
@@ -84,6 +87,13 @@ fn storm_path(plan: Setting, written: Str) -> Path {
   system.any_path(
     if written.starts_with("/") { written } else { "{plan.parent_folder()}/{written}" }
   )
+}
+
+// The hydrograph is one that a file gave, when it was read with this allowance.
+spec fn is_read_with(hydrograph: Hydrograph, allowance: Percent) -> Bool {
+  any HydrographFile.finish(file, _) returned (finished, _) {
+    file.allowance == allowance and finished == hydrograph
+  }
 }
 
 // Every storm is read before any is routed, so that a bad file is reported without a long wait.
@@ -107,6 +117,15 @@ fn read_design(given: CheckArguments) -> Design {
     }
   }
 
+  // Each storm is raised by its own allowance, and in the same way as a single run's (P9).
+  claim if succeeds {
+    any PlanFile.finish(_, _) returned plan {
+      result.storms.size == plan.storms.size and every i, storm in result.storms {
+        is_read_with(storm.scenario.hydrograph, plan.storms[i].allowance)
+      }
+    }
+  }
+
   (pond, start_storage) = read_pond(given.pond)
   plan = naming_file(given.plan, () => {
     var file = PlanFile()
@@ -122,6 +141,7 @@ fn read_design(given: CheckArguments) -> Design {
         and storm.event == plan.storms[j].event
         and storm.scenario.pond == pond
         and storm.scenario.start_storage == start_storage
+        and is_read_with(storm.scenario.hydrograph, plan.storms[j].allowance)
     }
 
     path = storm_path(given.plan, planned.path)
@@ -130,6 +150,7 @@ fn read_design(given: CheckArguments) -> Design {
     storms.push(Storm { name: planned.name, event: planned.event, scenario })
   }
 
+  prove every i, planned in plan.storms { storms[i].event == planned.event }
   Design { storms, limits: plan.limits }
 }
 
@@ -174,7 +195,7 @@ fn main() -> u8 uses Env.args, files.read, system.any_path, Stdin, Stdout, Log {
     if result <= 1 { (result == 0) == design.is_approved() }
   }
 
-  // The files, the step and the tail are those of the command line.
+  // The files, the step, the tail and the allowance are those of the command line.
   claim before arguments.parse(words) {
     any Env.args() returned args { words == args }
   }
