@@ -66,9 +66,6 @@ pub fn raised_readings(written: [Reading], allowance: Percent) -> List<Reading> 
 
   var raised = List<Reading>()
   for row, reading in written {
-    invariant raised == raised_rows(written, allowance, row)
-    invariant if allowance == 0 { raised == written[..row] }
-
     if allowance > 0 and is_mid_slope(written, row) { continue }
     raised.push(Reading { time: reading.time, flow: raised_flow(reading.flow, allowance) })
   }

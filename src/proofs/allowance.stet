@@ -36,13 +36,6 @@ pub proof fn raising_keeps_padding(shorter: [Reading], longer: [Reading], allowa
   padding_keeps_raised_rows(shorter, longer, allowance, longer.size)
 }
 
-// A row that's left out has a higher one beside it.
-proof fn slope_is_no_peak(written: [Reading], row: Int) {
-  require lies_on_slope(written, row)
-  require written[row - 1].time < written[row].time < written[row + 1].time
-  claim written[row].flow < max(written[row - 1].flow, written[row + 1].flow)
-}
-
 proof fn peak_is_kept(written: [Reading], allowance: Percent, top: Int, count: Int) {
   require can_raise(written, allowance), 0 <= count <= written.size, 0 <= top < written.size
   require not lies_on_slope(written, top),
@@ -74,6 +67,5 @@ pub proof fn peak_is_raised(written: [Reading], allowance: Percent, top: Int) {
     reading.flow == raised_flow(written[top].flow, allowance)
   }
 
-  if lies_on_slope(written, top) { slope_is_no_peak(written, top) }
   peak_is_kept(written, allowance, top, written.size)
 }
