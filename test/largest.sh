@@ -37,3 +37,7 @@ tr -d . < out | awk '
 
 grep -qx 'inflow 299997000.000000' out  # 599,994 s at a mean of 500 m³/s
 grep -q '^peak_level 10000.000000 ' out
+
+# A storm of half the size, raised by 100%, is the same one, right up to the limit on flows.
+awk 'BEGIN { for (i = 0; i < 100000; i++) print i * 6, i % 2 * 500000 }' > half
+"$PROGRAM" --step 1 --tail 4806 --uplift 100 pond half | cmp out -
