@@ -30,6 +30,7 @@ spec fn lies_on_slope(written: [Reading], row: Int) -> Bool {
 // What the first `count` of the written rows become.
 pub spec fn raised_rows(written: [Reading], allowance: Percent, count: Int) -> [Reading] {
   require can_raise(written, allowance), 0 <= count <= written.size
+  claim if allowance == 0 { result == written[..count] }
 
   if count == 0 { return [] }
   earlier = raised_rows(written, allowance, count - 1)
@@ -52,7 +53,7 @@ fn is_mid_slope(readings: [Reading], row: Int) -> Bool {
 
 // A row on the line between its neighbours mustn't change the summary (P7). Rounding could take it
 // off a sloping line, so there it's left out. A level line stays level.
-pub fn raised_readings(written: [Reading], allowance: Percent) -> List<Reading> {
+pub fn raised_readings(take written: List<Reading>, allowance: Percent) -> List<Reading> {
   require every reading in written { Flow.of(raised_flow(reading.flow, allowance)) is not none }
   claim result == raised_rows(written, allowance, written.size)
 
@@ -64,9 +65,11 @@ pub fn raised_readings(written: [Reading], allowance: Percent) -> List<Reading> 
     result.size > 0 and result[result.size - 1].time == written[written.size - 1].time
   }
 
+  if allowance == 0 { return written }
   var raised = List<Reading>()
+  raised.reserve_exact(written.size)  // A check holds all its storms in memory at once.
   for row, reading in written {
-    if allowance > 0 and is_mid_slope(written, row) { continue }
+    if is_mid_slope(written, row) { continue }
     raised.push(Reading { time: reading.time, flow: raised_flow(reading.flow, allowance) })
   }
 
