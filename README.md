@@ -8,10 +8,11 @@ against all its storms. SPEC.md gives the file formats, the rules and the failur
 
 Build it with `stet build -o tmp/pondroute`.
 
-    pondroute [--step N] [--tail N] POND HYDRO
+    pondroute [--step N] [--tail N] [--uplift PERCENT] POND HYDRO
 
 `--step N` prints a table with a row every N seconds, and `--tail N` runs on for N seconds after the
-storm. HYDRO may be `-`, for standard input.
+storm. `--uplift PERCENT` raises the storm by a climate allowance. HYDRO may be `-`, for standard
+input.
 
     $ printf 'stage 0 0\nstage 1 1\nweir crest 0.5 1 1\nstart 0.4\n' > tmp/pond.txt
     $ printf '0 146\n1 76\n2 0\n' | tmp/pondroute --step 2 --tail 1 tmp/pond.txt -
@@ -51,10 +52,27 @@ A storm's path starts from PLAN's folder, and may lead to any file that you can 
 takes about as long as routing it alone until it has drained. They're all read first, so 100 storms
 of 100,000 rows take 270 MB, and routing each for a week with 50 outlets took 4.5 minutes in all.
 
+## Climate allowances
+
+An allowance raises a storm's flows by a whole percentage from 0 to 200, to the nearest 0.001 L/s. A
+single run takes it as `--uplift PERCENT`, and a plan's storm as a last field, so one file can serve
+several storms.
+
+    $ printf 'storm today y10 short.txt\nstorm future y10 short.txt 40\nrelease y10 20\n' > tmp/plan.txt
+    $ tmp/pondroute --check tmp/plan.txt tmp/pond.txt
+    storm today 146.000 8.000 0.540000 0.000000
+    storm future 204.400 21.508 0.577340 0.000000
+    fail release y10 20.000 21.508 future
+    verdict fail
+
+A row that lies exactly on the line between its neighbours stays on it, and isn't rounded by itself
+(R25). So there the flow may differ from a spreadsheet's, by less than 0.001 L/s. With an allowance
+on every storm, the largest plan takes 320 MB.
+
 ## What's proved
 
-The proofs start from the pond, the storms, the limits and the step that were read, and end at the
-bytes given to standard output. They hold for every input within the spec's limits.
+The proofs start from the pond, the storms, the limits, the step and the allowances that were read,
+and end at the bytes given to standard output. They hold for every input within the spec's limits.
 
 **The output**
 - A single storm's run that exits with 0 has printed exactly the table and the summary that the
@@ -66,7 +84,17 @@ bytes given to standard output. They hold for every input within the spec's limi
 - The program uses only its arguments, files that it reads, and the standard streams. The compiler
   checks that.
 
-**The storm**
+**An allowance**
+- The rows that are routed are the ones that were read, at the same times, with their flows raised
+  to the nearest 0.001 L/s, halves up (R24). The only rows left out are those partway along a
+  straight rise or fall (R25).
+- No row's flow is lowered, the storm ends when it did, and its greatest flow is the greatest that
+  was written, raised.
+- With an allowance of 0, the rows are routed exactly as they were read (P11).
+- A single run's storm is raised by the allowance of `--uplift`, and each of a plan's by its own, in
+  the same way.
+
+**The storm**, as it's been raised
 - The inflow by each second is exactly R9's. It never falls, and nothing arrives in the tail.
 - A second brings no less than the lower of the two hydrograph rows around it, and no more than the
   higher. By each row, the total is the area under the hydrograph, less at most half a mL.
@@ -97,11 +125,13 @@ bytes given to standard output. They hold for every input within the spec's limi
   that was read. Each line's worst storm is the first in the plan that has the worst value.
 - The verdict is `pass`, and the exit code 0, exactly when every storm meets every limit of its
   event and none spills (P8).
-- Each storm starts from the pond's start, and its figures are those of routing it alone, with any
-  tail or none (P9). That its hydrograph came from the right file is only tested.
+- Each storm starts from the pond's start, and its figures are those of routing it alone with the
+  same allowance, and any tail or none (P9). That its hydrograph came from the right file is only
+  tested.
 - A drain time is the one that routing to second 604800 gives, though the program stops sooner when
   the water has drained or stands still.
-- Rows of zero flow, added to any storms that end at zero, change no byte of the output (P10).
+- Rows of zero flow, added to any storms that end at zero, change no byte of the output, at any
+  allowance (P10).
 
 The claims state the spec's rules as `spec fn`s: the seconds, peaks and drain times in
 src/scenario.stet, the limits and the verdict in src/design.stet, the text in src/expected.stet and
@@ -112,18 +142,20 @@ that the claims share with the code, such as `Stages.capacity`, and the limits i
 ## What's only tested
 
 - **Reading the command line and the files:** that the numbers which are routed are the ones that
-  were written, that valid input is accepted, and which failure is reported, with its message and
-  exit code. Generated files are laid out in the ways that the spec allows. They're also damaged,
-  and the failure is compared with a model's (src/refusal_model.tests). The command line, unreadable
-  files, storms' paths and the limits on counts have examples.
+  were written, that valid input is accepted, that a flow raised past the limit is refused on its
+  line, and which failure is reported, with its message and exit code. Generated files are laid out
+  in the ways that the spec allows. They're also damaged, and the failure is compared with a model's
+  (src/refusal_model.tests). The command line, unreadable files, storms' paths and the limits on
+  counts have examples.
 - **That the claims are the spec.** The whole output is compared with that of a slow model, which
   shares no code with them (src/model.tests). It's run on generated storms of up to 18 seconds, in
   small ponds and out to the limits on stage rows, outlets, levels, volumes and flows. In an
   ordinary pond, it's run on two storms of hours and one of 3000 rows. R9 alone is compared over
   segments of days. A check is compared with src/check_model.tests, on generated plans of up to 4
-  short storms and 4 limits in small ponds. Draining at the very end of the week has examples.
+  short storms and 4 limits in small ponds. Draining at the very end of the week has examples. The
+  generated storms come with and without allowances.
 - The summary and the rows balance when they're read back from the text (P6), and a redundant
-  hydrograph row doesn't change the summary (the other half of P7).
+  hydrograph row doesn't change the summary, with or without an allowance (the other half of P7).
 - That a megabyte of comment, blanks, leading zeros or junk is read under a memory limit of 300 KB.
 - The largest single storm, a plan of 100 storms and 100 limits, pipes and a full disk, by the
   scripts in test/.
