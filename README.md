@@ -71,67 +71,70 @@ on every storm, the largest plan takes 320 MB.
 
 ## What's proved
 
-The proofs start from the pond, the storms, the limits, the step and the allowances that were read,
-and end at the bytes given to standard output. They hold for every input within the spec's limits.
+The proofs start from the pond, the storms, the limits and the options as the program has read them,
+and end at the bytes given to standard output. They hold for every input that it accepts. Reading is
+only tested: that valid input is accepted, and that each number, allowances included, is the one
+written in the right file or option. Numbers such as R24 and P7 name SPEC.md's rules and promises.
 
 **The output**
 - A single storm's run that exits with 0 has printed exactly the table and the summary that the
   spec's rules give, byte for byte. So the summary doesn't depend on `--step` (half of P7).
 - Nothing goes to standard output until every file has been accepted. After that, nothing can
-  overflow or crash, and the run exits with 0, with 1 for `verdict fail`, or with 5 if the output
-  can't be written.
-- A run that exits with 0 or 1 writes nothing to standard error, and any other reports just once.
+  overflow or crash, and the only exit codes are 0, 1 for `verdict fail`, and 5 if the output can't
+  be written.
+- A run that exits with 0 or 1 writes nothing to standard error. Any other writes one message there.
 - The program uses only its arguments, files that it reads, and the standard streams. The compiler
   checks that.
 
 **An allowance**
-- The rows that are routed are the ones that were read, at the same times, with their flows raised
-  to the nearest 0.001 L/s, halves up (R24). The only rows left out are those partway along a
-  straight rise or fall (R25).
-- No row's flow is lowered, the storm ends when it did, and its greatest flow is the greatest that
-  was written, raised.
+- Each row keeps its time, and its flow is raised to the nearest 0.001 L/s, halves up, and never
+  lowered (R24). The exception is a row partway along a straight rise or fall, which is left out so
+  that it isn't rounded by itself (R25).
+- Leaving those rows out never shortens the storm or cuts off its peak.
 - With an allowance of 0, the rows are routed exactly as they were read (P11).
-- A single run's storm is raised by the allowance of `--uplift`, and each of a plan's by its own, in
-  the same way.
+- Each storm is raised by the allowance that was read for it, in the same way in a single run and in
+  a check.
 
 **The storm**, as it's been raised
-- The inflow by each second is exactly R9's. It never falls, and nothing arrives in the tail.
+- The total inflow up to each second is exactly R9's. It never falls, and nothing arrives in the tail.
 - A second brings no less than the lower of the two hydrograph rows around it, and no more than the
   higher. By each row, the total is the area under the hydrograph, less at most half a mL.
 
 **Each second**
 - Storage, outflow and spill are never negative, and add up to exactly the water that was available
   (P1).
-- The storage is the greatest that the water supports, and never passes capacity (P2).
+- The pond keeps as much as it can while leaving enough for the outlets' rated flow at that level,
+  and never more than its capacity (P2).
 - Water spills exactly when there's more than a full pond and its outlets can take (P3), and only
   from a full pond.
 - Below capacity, the outflow is between the rated flows at the storage and at one mL more (P4). So
-  no water leaves a pond that one more mL wouldn't lift above an outlet.
+  water leaves only when the pond is above an outlet, or one more mL would put it there.
 - Levels and rated flows are exactly those of the spec's formulas (R3, R5 to R8).
 
 **A whole run**
-- It starts with the least volume that reaches the start level (P5), or empty if there's none, and
-  ends the tail's length after the last hydrograph row.
+- It starts with the least volume that reaches the `start` level (P5), or empty if POND has no
+  `start`. It ends at the last hydrograph time plus the tail.
 - At every second, the storage and the totals of inflow, outflow and spill are those of R9 to R11
   and R15, and they balance.
 - The peaks and their times, and each outlet's FIRST and RATED, are those of R12 to R14.
-- The water never stood above `peak_level`, and an outlet is `never` exactly when that level isn't
-  above it. If anything spilled, the peak is a full pond. No more left than `peak_outflow` would
-  carry in the length of the run.
-- Finding the starting volume and routing up to any time always finish.
+- The water never stood above `peak_level`, and if anything spilled, that level is a full pond.
+- An outlet is `never` exactly when `peak_level` isn't above it. Like `dry`, this goes by the level
+  alone, so a trickle may still have left by that outlet.
+- The outflow and spill together are at most `peak_outflow` times the length of the run.
+- Finding the starting volume and routing up to a given time always finish. That a whole table or
+  check finishes is only tested.
 
 **A check**
 - One that exits with 0 or 1 has printed exactly the lines of R21 to R23, for every storm and limit
   that was read. Each line's worst storm is the first in the plan that has the worst value.
 - The verdict is `pass`, and the exit code 0, exactly when every storm meets every limit of its
-  event and none spills (P8).
+  event and none spills (P8). So a storm whose event has no limits only has to avoid spilling.
 - Each storm starts from the pond's start, and its figures are those of routing it alone with the
-  same allowance, and any tail or none (P9). That its hydrograph came from the right file is only
-  tested.
+  same allowance, whatever the tail (P9).
 - A drain time is the one that routing to second 604800 gives, though the program stops sooner when
   the water has drained or stands still.
-- Rows of zero flow, added to any storms that end at zero, change no byte of the output, at any
-  allowance (P10).
+- Adding rows of zero flow to the end of a storm that ends at zero changes nothing in the output, at
+  any allowance, as long as the file stays within the limits on rows and time (P10).
 
 The claims state the spec's rules as `spec fn`s: the seconds, peaks and drain times in
 src/scenario.stet, the limits and the verdict in src/design.stet, the text in src/expected.stet and
