@@ -44,3 +44,46 @@ separates a file's lines, and the storm is `0 0 / 600 400 / 1800 0` unless anoth
    owner accepted this for FIRST. Does that go for `dry` too?
 8. **A file with a byte-order mark, as spreadsheets often save, is `malformed` on line 1,** which looks
    right in an editor. Should the mark be skipped?
+
+## 2027-01-06, second review, at 4a17d69
+**No bug was found.**
+
+### What was tried
+- 600 large runs, each also as a check with `drain` limits met to the second, against a new model
+  written from SPEC.md. They had up to 1000 stage rows, 50 outlets and 100,000 hydrograph rows, and
+  lasted from 2000 s to a week, with and without allowances. The output always agreed.
+- Standard input as a terminal, a socket, a folder and a file that was already partly read. A
+  terminal that hangs up, or a socket that's reset, partway through a storm is `missing`.
+- CRLF across the edges of read buffers, input a byte at a time, numbers of about 1024 bytes, times
+  of 3000 digits, a bad line after 2.2 billion blank ones, and each file given twice over.
+- One row, outlet, storm or limit too many, on a line with a second fault. Unicode, NUL and `-` in
+  paths, odd `--step` and `--tail` values, and low limits on open files, file size and memory.
+- The largest plan, of 100 week-long storms with allowances and 100 drain limits. It took 24 s with
+  2 outlets and 206 s with 50, in 320 MB, which is in line with README.md.
+
+### For the owner to decide
+These are new, so the numbers go on from the first review's. SPEC.md or NOTES.md allows each, and the
+worst is first. The pond is that of 1, and `h` is `0 0 / 600 400 / 1800 0`.
+
+9. **A worse storm can pass a `drain` limit that a milder one fails.** R20 counts from the highest
+   peak, so the time before a later, higher peak is left out. With `drain e 100.1 36000`, the storm
+   `0 0 / 600 400 / 1800 0 / 20000 0 / 20600 300 / 21800 0` fails at 41381 s. With 400 in place of
+   300, the pond is fuller and drains later, but it passes at 25421 s. Is that meant for storms with
+   two peaks?
+10. **A plan or a pond that's cut short can turn `fail` into `pass`,** as a storm can (2). The plan
+    `release e 22 / storm a e h 40` fails, and without its last digit it passes, at 4%. No line of the
+    output shows the allowance. At 0%, the pond fails that limit if it ends with `start 101`, and
+    passes if that line is lost. Should the output show each storm's allowance, and the start?
+11. **A PATH that ends in a space and a number is read as another file with an allowance.** Beside
+    files named `h` and `h 10`, `storm a e h 10` routes `h` at 10%, and passes `release e 23`, though
+    `h 10` (`0 0 / 600 4000 / 1800 0`) would spill 858 m³. Should README.md warn of spaces in names?
+12. **A comment that ends in a bare CR hides the next line.** Add `# wet pond`, a CR and `start 101` to
+    the pond. Many editors show two lines, but the pond starts empty, and `h` passes `release e 22`
+    where it would release 117.951 L/s. Should a bare CR be `malformed` in a comment too?
+13. **A file that's replaced during a check can give two storms different versions.** With
+    `storm a e h` and `storm b e h 40`, and `h` replaced between their reads by one a tenth the size,
+    b's peak inflow was 56 beside a's 400, and `release e 22` passed. It took a slow pipe between
+    them to show this. Reading each file once (6) would settle it too.
+14. **`never` can mean only that the week ran out.** `h` meets `drain e 100.1 86400` in under 7 hours.
+    The same storm starting at second 600,000 of a week's record fails it with `never`. Should the
+    output tell that from a pond that can't drain?
