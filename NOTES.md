@@ -1,12 +1,7 @@
 # Notes
 
 ## Open questions about the spec
-- **Should an allowance round a row that lies on the line between its neighbours?** The ticket rounds
-  the raised flows, and doesn't mention P7 (rule 6), by which such a row changes nothing. They clash:
-  at 10%, `0 0`, `2000 0.010` brings 11 L, but with `1000 0.005` added and rounded to 0.006 it would
-  bring 11.5 L. P7 is kept, so both bring 11 L (R25). The flow at such a row is then less than
-  0.001 L/s from its own rounded one. The alternative is to round every row, as a spreadsheet would,
-  and promise P7 only with no allowance.
+None.
 
 ## Rules that must always hold
 1. No water is gained or lost: what was in the pond plus what came in equals what left plus what
