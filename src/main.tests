@@ -963,3 +963,24 @@ test "a bad allowance names the plan, and a flow that it raises too far names th
   ])
   expect outcome == refusal(4, message)
 }
+
+const site_pond = """
+  stage 100 0
+  stage 101 300
+  stage 102 800
+  orifice low 100.05 7854 0.61
+  weir spillway 101.5 3 1.7
+
+  """
+
+const site_storm = "0 0\n600 400\n1800 0\n"
+
+// Checks a plan, where h.txt holds `storm`.
+fn site_check(plan: Str, storm: Str = site_storm, pond: Str = site_pond) -> CommandResult {
+  result_of("--check plan.txt p.txt", [("p.txt", pond), ("plan.txt", plan), ("h.txt", storm)])
+}
+
+test "a storm whose event has no limit is unknown, before any storm's file is read" with scenarios {
+  plan = "storm a y100 {each("h.txt", "nope.txt")}\nstorm b Y100 h.txt 200\nrelease y100 22\n"
+  expect site_check(plan) == refusal(4, "unknown: plan.txt:2")
+}
