@@ -21,6 +21,7 @@ None.
 11. Within the limits on a hydrograph, adding rows of zero flow after one that ends at zero changes
     nothing in the check.
 12. An allowance of 0, or none, changes no result.
+13. A check gives a verdict only if every storm is held to at least one limit.
 
 ## Other rules
 - A failure's DETAIL is just `PATH` or `PATH:LINE`, with control characters other than tab

@@ -7,10 +7,14 @@ import ./units { max_seconds }
 pub data Storm { name: Text, event: Text, scenario: Scenario }
   where scenario.end_time == max_seconds
 
+// Only a design gets a verdict, so no storm gets one without being held to a limit (P12).
 pub data Design { storms: List<Storm>, limits: List<Limit> }
   where every limit in limits {
     any storm in storms { storm.event == limit.event }
-  }
+  },
+    every storm in storms {
+      any limit in limits { limit.event == storm.event }
+    }
 
 // The rest is what a check is proved against. It follows SPEC.md, and never calls the code that it
 // judges.

@@ -12,4 +12,7 @@ pub data PlannedStorm { name: Text, event: Text, path: Text, allowance: Percent 
 pub data Plan { storms: List<PlannedStorm>, limits: List<Limit> }
   where every limit in limits {
     any storm in storms { storm.event == limit.event }
-  }
+  },
+    every storm in storms {
+      any limit in limits { limit.event == storm.event }
+    }
