@@ -48,6 +48,9 @@ prints each storm's figures, each limit's worst storm, and a verdict. It exits w
     pass drain y10 0.534000 60 1 short
     verdict fail
 
+Every storm's event needs at least one limit, or the storm is `unknown`. For a storm that need only
+avoid spilling, write `freeboard EVENT 0`.
+
 A storm's path starts from PLAN's folder, and may lead to any file that you can read. Each storm
 takes about as long as routing it alone until it has drained. They're all read first, so 100 storms
 of 100,000 rows take 270 MB, and routing each for a week with 50 outlets took 4.5 minutes in all.
@@ -128,7 +131,8 @@ written in the right file or option. Numbers such as R24 and P7 name SPEC.md's r
 - One that exits with 0 or 1 has printed exactly the lines of R21 to R23, for every storm and limit
   that was read. Each line's worst storm is the first in the plan that has the worst value.
 - The verdict is `pass`, and the exit code 0, exactly when every storm meets every limit of its
-  event and none spills (P8). So a storm whose event has no limits only has to avoid spilling.
+  event and none spills (P8).
+- There's a verdict only if every storm's event has at least one limit (P12).
 - Each storm starts from the pond's start, and its figures are those of routing it alone with the
   same allowance, whatever the tail (P9).
 - A drain time is the one that routing to second 604800 gives, though the program stops sooner when
@@ -155,7 +159,7 @@ that the claims share with the code, such as `Stages.capacity`, and the limits i
   small ponds and out to the limits on stage rows, outlets, levels, volumes and flows. In an
   ordinary pond, it's run on two storms of hours and one of 3000 rows. R9 alone is compared over
   segments of days. A check is compared with src/check_model.tests, on generated plans of up to 4
-  short storms and 4 limits in small ponds. Draining at the very end of the week has examples. The
+  short storms and 5 limits in small ponds. Draining at the very end of the week has examples. The
   generated storms come with and without allowances.
 - The summary and the rows balance when they're read back from the text (P6), and a redundant
   hydrograph row doesn't change the summary, with or without an allowance (the other half of P7).

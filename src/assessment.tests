@@ -10,8 +10,14 @@ fn weir() -> Outlet {
 }
 
 // Each storm is an event, and the flow of its one second. The pond holds 1 m³, and has that weir.
+// The requirement is event e's, and any other event only has to avoid spilling.
 fn assessed(storms: [(Str, Flow)], requirement: Requirement) -> Assessment {
   rows: List<Stage> = [Stage { level: 0, volume: 0 }, Stage { level: 1_000_000, volume: 1_000_000 }]
+  var limits: List<Limit> = [Limit { event: "e", requirement }]
+  for (event, _) in storms {
+    if event != "e" { limits.push(Limit { event, requirement: :freeboard(0) }) }
+  }
+
   assess(Design {
     storms: storms.map(((event, flow)) => Storm {
       name: "s",
@@ -23,7 +29,7 @@ fn assessed(storms: [(Str, Flow)], requirement: Requirement) -> Assessment {
         end_time: max_seconds,
       },
     }),
-    limits: [Limit { event: "e", requirement }],
+    limits,
   })
 }
 
@@ -46,7 +52,8 @@ test "the worst storm is the first of its event with the worst value" {
     ("e", medium),
     ("e", small),
   ]
-  expect assessed(storms, requirement).worsts == [Worst { storm: 2, value }]
+  expect assessed(storms, requirement).worsts
+    == [Worst { storm: 2, value }, Worst { storm: 0, value: 460_000 }]
 }
 
 test "a limit is met with nothing to spare, and not with less" {
@@ -65,7 +72,7 @@ test "never is worst of all, and fails the longest limit" {
   expect assessment.worsts == [Worst { storm: 1, value: none }] and not assessment.is_approved
 }
 
-test "a spill fails the design, even in an event with no limits" {
+test "a spill fails the design, even in an event whose only limit is a freeboard of 0" {
   expect assessed([("e", small), ("other", large)], :release(0)).is_approved
   expect not assessed([("e", small), ("other", 2_000_000)], :release(0)).is_approved
 }

@@ -174,5 +174,12 @@ pub fn drawn_check(seed: u64) -> CheckCase {
     limits.push(limit)
   }
 
+  // These storms only have to avoid spilling.
+  for storm in storms {
+    if limits.all(limit => limit.event != storm.event) {
+      limits.push(ModelLimit { word: "freeboard", event: storm.event })
+    }
+  }
+
   CheckCase { storms, limits }
 }

@@ -698,7 +698,7 @@ test "a check reads POND, then PLAN, then each storm" with scenarios {
     ("nope.txt p.txt", "", refusal(3, "missing: nope.txt")),
     ("plan.txt p.txt", "storm a e nope.txt\n", refusal(4, "incomplete: plan.txt")),
     ("plan.txt p.txt", "storm a e nope.txt\n\ndrain e 2 0", refusal(4, "range: plan.txt:3")),
-    ("plan.txt p.txt", "{plain_plan}storm b x ./nope.txt", refusal(3, "missing: ./nope.txt")),
+    ("plan.txt p.txt", "{plain_plan}storm b e ./nope.txt", refusal(3, "missing: ./nope.txt")),
     ("plan.txt p.txt", "{plain_plan}storm b e h.txt\u{0}", refusal(3, "missing: h.txt\\x00")),
     ("plan.txt p.txt", "storm b e late.txt\n{plain_plan}", refusal(4, "range: late.txt")),
   )
@@ -911,14 +911,6 @@ test "--check takes no --uplift" with scenarios {
 }
 
 test "storms may name one file with different allowances" with scenarios {
-  pond = """
-    stage 100 0
-    stage 101 300
-    stage 102 800
-    orifice low 100.05 7854 0.61
-    weir spillway 101.5 3 1.7
-
-    """
   plan = """
     storm today y100 h.txt
     storm future y100cc h.txt 40
@@ -937,15 +929,12 @@ test "storms may name one file with different allowances" with scenarios {
     pass release y100 22.000 21.426 today
     fail release y100cc 22.000 24.184 future
     pass freeboard y100cc 0.300000 0.650809 future
+    pass freeboard test 0.000000 0.243027 most
     verdict fail
 
     """
-  outcome = result_of("--check plan.txt p.txt", [
-    ("p.txt", pond),
-    ("h.txt", "0 0\n600 400\n1800 0\n"),
-    ("plan.txt", plan),
-  ])
-  expect outcome == CommandResult { exit_code: 1, stdout }
+  expect site_check(plan) == refusal(4, "unknown: plan.txt:3")
+  expect site_check(plan + "freeboard test 0\n") == CommandResult { exit_code: 1, stdout }
 }
 
 test "a bad allowance names the plan, and a flow that it raises too far names the storm's file"

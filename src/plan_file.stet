@@ -87,8 +87,11 @@ fn LimitLine.resolve(self, storms: [PlannedStorm], pond: Pond) -> Limit {
   Limit { event: @event, requirement }
 }
 
+// A storm whose limits may come later.
+data StormLine { line_number: Int, storm: PlannedStorm }
+
 // The lines that have been read so far.
-pub type PlanFile { storms: List<PlannedStorm> = [], limits: List<LimitLine> = [] }
+pub type PlanFile { storms: List<StormLine> = [], limits: List<LimitLine> = [] }
 
 pub fn PlanFile.new() -> PlanFile { PlanFile {} }
 
@@ -97,8 +100,8 @@ pub fn PlanFile.add_line(edit self, line_number: Int, fields: [List<u8>]) {
   match parse_line(fields) {
     :storm(storm) => {
       if @storms.size == max_storms { fail Problem.range }
-      if @storms.any(other => other.name == storm.name) { fail Problem.repeat }
-      @storms.push(storm)
+      if @storms.any(other => other.storm.name == storm.name) { fail Problem.repeat }
+      @storms.push(StormLine { line_number, storm })
     }
     :limit(event, written) => {
       if @limits.size == max_limits { fail Problem.range }
@@ -110,20 +113,27 @@ pub fn PlanFile.add_line(edit self, line_number: Int, fields: [List<u8>]) {
 pub fn PlanFile.finish(self, pond: Pond) -> Plan {
   // No storm or limit is lost or changed.
   claim if succeeds {
-    result.storms == @storms
+    result.storms == @storms.map(line => line.storm)
       and result.limits.size == @limits.size
       and every i, line in @limits { line.gives(result.limits[i], pond) }
   }
 
   if @storms.is_empty() or @limits.is_empty() { fail Rejection { problem: :incomplete } }
+  storms = @storms.map(line => line.storm)
   var limits = List<Limit>()
   for line in @limits {
-    limit = line.resolve(@storms, pond) catch problem {
+    limit = line.resolve(storms, pond) catch problem {
       fail Rejection { problem, line_number: line.line_number }
     }
 
     limits.push(limit)
   }
 
-  Plan { storms: @storms, limits }
+  for line in @storms {
+    if not limits.any(limit => limit.event == line.storm.event) {
+      fail Rejection { problem: :unknown, line_number: line.line_number }
+    }
+  }
+
+  Plan { storms, limits }
 }

@@ -122,6 +122,16 @@ test "a limit's event needs a storm, and its outlet has to be in the pond" {
   expect verdict(one_storm + line) == "unknown 2"
 }
 
+test "the first storm whose event has no limit is unknown, after the limits' own failures" {
+  storms = "{one_storm}storm b E h\nstorm c x h\n"
+  expect verdict("dry e w\n{storms}") == "unknown 3"
+  expect verdict("dry e w\n{storms}freeboard E 0") == "unknown 4"
+  expect verdict("dry e w\n{storms}freeboard E 0\ndrain x 0 0") == "ok"
+  expect verdict(storms) == "incomplete"
+  expect verdict(storms + each("release y 1", "dry e W")) == "unknown 4"
+  expect verdict(storms + "drain e 2 0") == "range 4"
+}
+
 test "one storm or limit too many is out of range, before it's repeated" {
   storms = List.filled_by(100, i => "storm s{i} e h\n").join("")
   limits = "release e 1\ndry e w\n".repeat(50)

@@ -157,6 +157,12 @@ fn check_plan(text: Str) {
       fail Refused { word: "range", line }
     }
   }
+
+  for (line, fields) in numbered_lines(text) {
+    if fields[0] == "storm" and limits.all(limit => limit.1[1] != fields[2]) {
+      fail Refused { word: "unknown", line }
+    }
+  }
 }
 
 fn Refused.message(self, path: Str) -> Text {
