@@ -973,3 +973,46 @@ test "a storm whose event has no limit is unknown, before any storm's file is re
   plan = "storm a y100 {each("h.txt", "nope.txt")}\nstorm b Y100 h.txt 200\nrelease y100 22\n"
   expect site_check(plan) == refusal(4, "unknown: plan.txt:2")
 }
+
+test "a storm that's cut off in a flow is incomplete" with scenarios {
+  plan = "storm a e h.txt\nrelease e 20\n"
+  expect site_check(plan).exit_code == 1
+  expect site_check(plan, "0 0\n600 4") == refusal(4, "incomplete: h.txt")
+}
+
+test "a cut comes after bad lines, and before the end time and the next storm" with scenarios {
+  (storm, message) = each(
+    ("0 0\n0 4", "order: h.txt:2"),
+    ("0 0\n600 800001", "range: h.txt:2"),
+    ("0 0\n604801 4", "incomplete: h.txt"),
+    ("0 0\n600 0.001 ", "incomplete: h.txt"),
+  )
+  plan = "storm a e h.txt 25\nstorm b e nope.txt\nrelease e 20\n"
+  expect site_check(plan, storm) == refusal(4, message)
+}
+
+test "a storm's last row may lack its end, or have a flow" with scenarios {
+  plan = """
+    storm a y100 h.txt
+    storm base y100 base.txt
+    storm most test h.txt 200
+    release y100 22
+    freeboard test 0
+    """
+  stdout = """
+    storm a 400.000 21.426 101.069794 0.000000
+    storm base 4.000 0.000 100.004000 0.000000
+    storm most 1200.000 692.077 101.756973 0.000000
+    pass release y100 22.000 21.426 a
+    pass freeboard test 0.000000 0.243027 most
+    verdict pass
+
+    """
+  outcome = result_of("--check plan.txt p.txt", [
+    ("p.txt", site_pond.trim_end()),
+    ("plan.txt", plan),
+    ("h.txt", site_storm.trim_end()),
+    ("base.txt", "0 0\n600 4\n# still flowing"),
+  ])
+  expect outcome == CommandResult { stdout }
+}
