@@ -2,10 +2,10 @@
 import random
 import system { FakeDisk }
 import tasks
-import server/scenarios { CommandResult, run_command, start_command }
+import server/scenarios { CommandResult, run_command, start_command, write_file }
 import ./check_model { CheckCase, ModelLimit, ModelStorm, drawn_check }
 import ./input_model { Filler, damage, interleaved, laid_out, lines_of, respell_numbers, stretched }
-import ./refusal_model { first_failure, first_plan_failure }
+import ./refusal_model { first_failure, first_plan_failure, first_storm_failure }
 import ./report { Step }
 import ./model { Case, Drawn, WideDrawn, ordinary_case }
 
@@ -1015,4 +1015,28 @@ test "a storm's last row may lack its end, or have a flow" with scenarios {
     ("base.txt", "0 0\n600 4\n# still flowing"),
   ])
   expect outcome == CommandResult { stdout }
+}
+
+// Returns `WORD: DETAIL`, or none if the run gave its results.
+fn failure_of(outcome: CommandResult) -> Text? {
+  if outcome.exit_code <= 1 { return none }
+  "{outcome.stderr.trim_prefix("pondroute: ").trim_suffix("\n")}"
+}
+
+test "a storm that's cut at any byte fails as the model says, or not at all" (
+  drawn: Drawn,
+  seed: u64,
+) with scenarios {
+  set_time_limit(120s)
+  var rng = random.new(seed)
+  storm = laid_out(edit rng, lines_of(drawn.case().hydrograph_text()))
+  files: List<(Str, [u8])> = [("p.txt", plain_pond), ("plan.txt", plain_plan)]
+  scenarios.run(main, autostart: false, files: files, () => {
+    for size in 0..=storm.size {
+      cut = storm[..size]
+      write_file("h.txt", cut)
+      expect failure_of(run_command("--check plan.txt p.txt")) == first_storm_failure(cut, 0)
+      expect failure_of(run_command("p.txt h.txt")) == first_failure(plain_pond, cut, 0, 0)
+    }
+  })
 }

@@ -59,11 +59,15 @@ fn values_of(fields: [Str], kinds: [Kind], line: Int) -> List<i128> {
   values
 }
 
+const blanks = ascii_set(" \t")
+
 // Each line that counts, with its number.
 fn numbered_lines(text: Str) -> List<(Int, List<Str>)> {
   var lines = List<(Int, List<Str>)>()
-  for i, line in text.lines() {
-    fields = line.words().list()
+  pieces = text.split('\n').list()
+  for i, piece in pieces {
+    line = if i < pieces.size - 1 { piece.trim_suffix("\r") } else { piece }
+    fields = line.split_in(blanks).filter(field => not field.is_empty())
     if fields.size > 0 and not fields[0].starts_with("#") { lines.push((i + 1, fields)) }
   }
 
@@ -107,8 +111,8 @@ fn check_pond(text: Str) {
   }
 }
 
-fn check_hydrograph(text: Str, tail: Int, percent: Int) {
-  var times = List<i128>()
+fn check_hydrograph(text: Str, tail: Int, percent: Int, is_in_check: Bool = false) {
+  var times = List<i128>(), is_cut = false
   for (line, fields) in numbered_lines(text) {
     values = values_of(fields, [:time, :flow], line)
     time = values[0] / 1000
@@ -116,9 +120,10 @@ fn check_hydrograph(text: Str, tail: Int, percent: Int) {
     if times.is_empty() and time != 0 { fail Refused { word: "range", line } }
     if times.any(earlier => earlier >= time) { fail Refused { word: "order", line } }
     times.push(time)
+    is_cut = values[1] > 0 and line > text.count("\n")
   }
 
-  if times.size < 2 { fail Refused { word: "incomplete" } }
+  if times.size < 2 or (is_in_check and is_cut) { fail Refused { word: "incomplete" } }
   if times[times.size - 1] + tail > 604_800 { fail Refused { word: "range" } }
 }
 
@@ -173,6 +178,12 @@ fn Refused.message(self, path: Str) -> Text {
 pub fn first_failure(pond: Str, hydrograph: Str, tail: Int, percent: Int) -> Text? {
   check_pond(pond) catch e { return e.message("p.txt") }
   check_hydrograph(hydrograph, tail, percent) catch e { return e.message("h.txt") }
+  none
+}
+
+// The same for a check in which only h.txt, the file of its one storm, may be wrong.
+pub fn first_storm_failure(hydrograph: Str, percent: Int) -> Text? {
+  check_hydrograph(hydrograph, 0, percent, is_in_check: true) catch e { return e.message("h.txt") }
   none
 }
 
