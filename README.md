@@ -51,6 +51,12 @@ prints each storm's figures, each limit's worst storm, and a verdict. It exits w
 Every storm's event needs at least one limit, or the storm is `unknown`. For a storm that need only
 avoid spilling, write `freeboard EVENT 0`.
 
+A storm whose last row has a flow above 0 and no line end may have been cut short, so a check refuses
+it as `incomplete`. These cuts still go unseen, if what's left is valid:
+- in a storm's file, a cut just after a line end, or in a comment or the blanks that begin a line
+- one that leaves a last flow of 0, as when `600 0.5` becomes `600 0`
+- any cut in POND, in PLAN (an allowance of 40 can become 4), or in a single run's HYDRO
+
 A storm's path starts from PLAN's folder, and may lead to any file that you can read. Each storm
 takes about as long as routing it alone until it has drained. They're all read first, so 100 storms
 of 100,000 rows take 270 MB, and routing each for a week with 50 outlets took 4.5 minutes in all.
@@ -151,9 +157,9 @@ that the claims share with the code, such as `Stages.capacity`, and the limits i
 - **Reading the command line and the files:** that the numbers which are routed are the ones that
   were written, that valid input is accepted, that a flow raised past the limit is refused on its
   line, and which failure is reported, with its message and exit code. Generated files are laid out
-  in the ways that the spec allows. They're also damaged, and the failure is compared with a model's
-  (src/refusal_model.tests). The command line, unreadable files, storms' paths and the limits on
-  counts have examples.
+  in the ways that the spec allows. They're also damaged, and storms are cut at every byte (R26),
+  and the failure is compared with a model's (src/refusal_model.tests). The command line, unreadable
+  files, storms' paths and the limits on counts have examples.
 - **That the claims are the spec.** The whole output is compared with that of a slow model, which
   shares no code with them (src/model.tests). It's run on generated storms of up to 18 seconds, in
   small ponds and out to the limits on stage rows, outlets, levels, volumes and flows. In an

@@ -25,6 +25,8 @@ pub fn HydrographFile.add_line(edit self, fields: [List<u8>]) {
   @rows.push(Row { time, flow })
 }
 
+pub fn HydrographFile.ends_flowing(self) -> Bool { @rows.last() is some(row) and row.flow > 0 }
+
 // Returns the raised hydrograph, and the time at which a run with this tail ends.
 pub fn HydrographFile.finish(self, tail: Seconds) -> (Hydrograph, Seconds) {
   // With no allowance, no row is lost or changed (P11).

@@ -11,7 +11,11 @@ fn next_line(edit reader: io.Reader) -> Line? {
   while reader.fill(2) > 0 {
     byte = reader.buffered()[0]
     reader.skip(1)
-    if byte == '\n' { break }
+    if byte == '\n' {
+      line.has_end = true
+      break
+    }
+
     if byte != '\r' or not reader.buffered().starts_with("\n") { line.add(byte) }
   }
 
@@ -19,16 +23,19 @@ fn next_line(edit reader: io.Reader) -> Line? {
 }
 
 // Passes `add_line` the number and the fields of each line that isn't blank or a comment. Reads
-// standard input if there's no path.
-pub fn read_lines(path: Path?, add_line: fn(Int, [List<u8>]) fails Problem) {
-  var reader = io.reader_or_stdin(path), line_number = 0
+// standard input if there's no path. Returns whether the last of those lines lacks its end.
+pub fn read_lines(path: Path?, add_line: fn(Int, [List<u8>]) fails Problem) -> ignorable Bool {
+  var reader = io.reader_or_stdin(path), line_number = 0, lacks_end = false
   while next_line(edit reader) is some(line) {
     line_number += 1
     if line.fields.is_empty() { continue }
+    lacks_end = not line.has_end
     add_line(line_number, line.fields) catch problem {
       // A file that can't be read to its end is reported as that, and not for a bad line.
       while reader.next() is not none {}
       fail Rejection { problem, line_number }
     }
   }
+
+  lacks_end
 }

@@ -15,6 +15,7 @@ type Place = between_fields | in_field | past_fields
 // A blank line or a comment has no fields.
 pub type Line {
   pub readonly fields: List<List<u8>> = [],
+  pub has_end: Bool = false,
   place: Place = :between_fields,
   is_all_zeros: Bool = false,  // of the last field, apart from its sign
 }

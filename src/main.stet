@@ -89,6 +89,17 @@ fn storm_path(plan: Setting, written: Str) -> Path {
   )
 }
 
+fn read_storm(plan: Setting, path: Str, allowance: Percent) -> Hydrograph {
+  naming_file(path, () => {
+    var file = HydrographFile(allowance)
+    lacks_end = read_lines(storm_path(plan, path), (_, fields) => file.add_line(fields))
+
+    // R26: the last flow may have lost some of its digits.
+    if lacks_end and file.ends_flowing() { fail Rejection { problem: :incomplete } }
+    file.finish(tail: 0).0
+  })
+}
+
 // The hydrograph is one that a file gave, when it was read with this allowance.
 spec fn is_read_with(hydrograph: Hydrograph, allowance: Percent) -> Bool {
   any HydrographFile.finish(file, _) returned (finished, _) {
@@ -144,8 +155,7 @@ fn read_design(given: CheckArguments) -> Design {
         and is_read_with(storm.scenario.hydrograph, plan.storms[j].allowance)
     }
 
-    path = storm_path(given.plan, planned.path)
-    (hydrograph, _) = read_hydrograph(planned.path, path, tail: 0, allowance: planned.allowance)
+    hydrograph = read_storm(given.plan, planned.path, planned.allowance)
     scenario = Scenario { pond, start_storage, hydrograph, end_time: max_seconds }
     storms.push(Storm { name: planned.name, event: planned.event, scenario })
   }

@@ -707,7 +707,7 @@ test "a check reads POND, then PLAN, then each storm" with scenarios {
     ("plan.txt", plan),
     ("h.txt", plain_storm),
     ("bad.txt", "x"),
-    ("late.txt", "0 1\n604801 1"),
+    ("late.txt", "0 1\n604801 1\n"),
   ])
   expect outcome == expected
 }
