@@ -1040,3 +1040,10 @@ test "a storm that's cut at any byte fails as the model says, or not at all" (
     }
   })
 }
+
+test "a comment can't hide a line behind a bare CR" with scenarios {
+  plan = "storm a e h.txt\nrelease e 22\n"
+  pond = site_pond + "# wet pond\r\nstart 101\n"
+  expect site_check(plan, pond: pond).stdout.contains("fail release e 22.000 117.951 a")
+  expect site_check(plan, pond: pond.replace("\r\n", "\r")) == refusal(4, "malformed: p.txt:6")
+}
