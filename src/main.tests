@@ -1047,3 +1047,37 @@ test "a comment can't hide a line behind a bare CR" with scenarios {
   expect site_check(plan, pond: pond).stdout.contains("fail release e 22.000 117.951 a")
   expect site_check(plan, pond: pond.replace("\r\n", "\r")) == refusal(4, "malformed: p.txt:6")
 }
+
+// Puts `stray` at each place in each kind of file, and expects the failure that the model gives.
+fn expect_model_with_stray(stray: Str, seed: u64) {
+  var rng = random.new(seed)
+  pond = laid_out(edit rng, lines_of("# p\nstage -1 0\nstage 1 1\nweir o0 0 1 1\n# a b"))
+  plan = laid_out(edit rng, lines_of("storm a e h.txt\n# a b\ndry e o0"))
+  storm = laid_out(edit rng, lines_of("0 1\n1 0\n# a b"))
+  files: List<(Str, Str)> = [("p.txt", pond), ("plan.txt", plan), ("h.txt", storm)]
+  scenarios.run(main, autostart: false, () => {
+    for (path, text) in files { write_file(path, text) }
+    for (path, text) in files {
+      for at in 0..=text.size {
+        changed = "{text[..at]}{stray}{text[at..]}"
+        expected = match path {
+          "p.txt" => first_failure(changed, storm, 0, 0)
+          "h.txt" => first_storm_failure(changed, 0)
+          else => first_plan_failure(changed)
+        }
+
+        write_file(path, changed)
+        expect failure_of(run_command("--check plan.txt p.txt"))
+          == expected.map(message => "{system.unquoted_line(message)}")
+      }
+
+      write_file(path, text)
+    }
+  })
+}
+
+test "a CR at any place in any file fails as the model says, or not at all" (seed: u64)
+    with scenarios {
+  set_time_limit(120s)
+  expect_model_with_stray("\r", seed)
+}

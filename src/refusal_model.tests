@@ -61,14 +61,15 @@ fn values_of(fields: [Str], kinds: [Kind], line: Int) -> List<i128> {
 
 const blanks = ascii_set(" \t")
 
-// Each line that counts, with its number.
+// Each line that counts, with its number. A comment with a bare CR counts, and no file allows it.
 fn numbered_lines(text: Str) -> List<(Int, List<Str>)> {
   var lines = List<(Int, List<Str>)>()
   pieces = text.split('\n').list()
   for i, piece in pieces {
     line = if i < pieces.size - 1 { piece.trim_suffix("\r") } else { piece }
     fields = line.split_in(blanks).filter(field => not field.is_empty())
-    if fields.size > 0 and not fields[0].starts_with("#") { lines.push((i + 1, fields)) }
+    is_skipped = fields.is_empty() or (fields[0].starts_with("#") and not line.has('\r'))
+    if not is_skipped { lines.push((i + 1, fields)) }
   }
 
   lines
