@@ -157,9 +157,10 @@ that the claims share with the code, such as `Stages.capacity`, and the limits i
 - **Reading the command line and the files:** that the numbers which are routed are the ones that
   were written, that valid input is accepted, that a flow raised past the limit is refused on its
   line, and which failure is reported, with its message and exit code. Generated files are laid out
-  in the ways that the spec allows. They're also damaged, and storms are cut at every byte (R26),
-  and the failure is compared with a model's (src/refusal_model.tests). The command line, unreadable
-  files, storms' paths and the limits on counts have examples.
+  in the ways that the spec allows. They're also damaged, a CR is put at every place in small ones,
+  and storms are cut at every byte (R26). The failure is compared with a model's
+  (src/refusal_model.tests). The command line, unreadable files, storms' paths and the limits on
+  counts have examples.
 - **That the claims are the spec.** The whole output is compared with that of a slow model, which
   shares no code with them (src/model.tests). It's run on generated storms of up to 18 seconds, in
   small ponds and out to the limits on stage rows, outlets, levels, volumes and flows. In an

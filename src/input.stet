@@ -28,9 +28,13 @@ pub fn read_lines(path: Path?, add_line: fn(Int, [List<u8>]) fails Problem) -> i
   var reader = io.reader_or_stdin(path), line_number = 0, lacks_end = false
   while next_line(edit reader) is some(line) {
     line_number += 1
-    if line.fields.is_empty() { continue }
-    lacks_end = not line.has_end
-    add_line(line_number, line.fields) catch problem {
+    {
+      // An editor may show what follows the CR as a line of its own.
+      if line.has_cr_in_comment { fail Problem.malformed }
+      if line.fields.is_empty() { continue }
+      lacks_end = not line.has_end
+      add_line(line_number, line.fields)
+    } catch problem {
       // A file that can't be read to its end is reported as that, and not for a bad line.
       while reader.next() is not none {}
       fail Rejection { problem, line_number }

@@ -46,6 +46,14 @@ test "a failure to read wins over a bad line before it" with Stdin = BrokenStdin
   expect refuse_every_line() fails io.Error { .. }
 }
 
+test "a comment with a bare CR is malformed, even if it's larger than memory"
+    with Stdin = FakeStdin.new("\n#{each("x", "\r#").repeat(500_000)}\r") {
+  expect tasks.isolated(
+    limits: tasks.Limits { memory: 300_000 },
+    () => refuse_every_line(),
+  ) fails Rejection { problem: :malformed, line_number: 2 }
+}
+
 test "a comment may be larger than memory"
     with Stdin = FakeStdin.new("#{"x".repeat(1_000_000)}\ny\n") {
   expect tasks.isolated(

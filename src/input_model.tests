@@ -96,7 +96,7 @@ pub fn stretched(edit rng: Rng, take lines: Lines, filler: Filler, size: Size) -
   at = rng.below(lines.size)
   match filler {
     :comment => {
-      comment = "#{one_of(edit rng, ["xx", "0 ", "11", "\r#"]).repeat(size / 2)}"
+      comment = "#{one_of(edit rng, ["xx", "0 ", "11", "\t#"]).repeat(size / 2)}"
       lines.insert(at + rng.below(2), [comment])
     }
     :skipped_lines => lines.insert(at, [one_of(edit rng, ["\r\n", "#\n"]).repeat(size / 2)])

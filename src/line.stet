@@ -10,11 +10,12 @@ const too_many_fields = 6
 // A number's point and decimals take at most this many bytes.
 const max_fraction_size = 4
 
-type Place = between_fields | in_field | past_fields
+type Place = between_fields | in_field | past_fields | in_comment
 
 // A blank line or a comment has no fields.
 pub type Line {
   pub readonly fields: List<List<u8>> = [],
+  pub readonly has_cr_in_comment: Bool = false,
   pub has_end: Bool = false,
   place: Place = :between_fields,
   is_all_zeros: Bool = false,  // of the last field, apart from its sign
@@ -26,8 +27,11 @@ pub fn Line.new() -> Line { Line {} }
 pub fn Line.add(edit self, byte: u8) {
   match @place {
     :past_fields => {}
+    :in_comment => if byte == '\r' { @has_cr_in_comment = true }
     _ if byte is ' ' | '\t' => @place = :between_fields
-    :between_fields => if @fields.size == too_many_fields or (@fields.is_empty() and byte == '#') {
+    :between_fields => if @fields.is_empty() and byte == '#' {
+      @place = :in_comment
+    } else if @fields.size == too_many_fields {
       @place = :past_fields
     } else {
       @fields.push([byte])

@@ -146,7 +146,7 @@ test "skipped lines are counted, and standard input is named by a dash" with sce
   )
 }
 
-test "a comment may hold any bytes" with scenarios {
+test "a comment may hold any bytes but a bare CR" with scenarios {
   pond = concat(["#", [u8(0xff), 0, '\r'], "\nstart 0\nstart 0"])
   expect_run("p.txt h.txt", pond, plain_storm, refusal(4, "repeat: p.txt:3"))
 }
