@@ -1081,3 +1081,18 @@ test "a CR at any place in any file fails as the model says, or not at all" (see
   set_time_limit(120s)
   expect_model_with_stray("\r", seed)
 }
+
+test "a flow that only a later storm raises too far fails on its line, at that storm's turn"
+    with scenarios {
+  (between, message) = each(("bad.txt", "order: bad.txt:3"), ("h.txt 10", "range: h.txt:4"))
+  outcome = result_of("--check plan.txt p.txt", [
+    ("p.txt", site_pond),
+    (
+      "plan.txt",
+      "storm a e h.txt\nstorm b e {between}\nstorm c e h.txt 25\nstorm d e nope.txt\nrelease e 22\n",
+    ),
+    ("h.txt", "0 0\n\n# peak\n1 800000.001\n2 900000\n3 0\n"),
+    ("bad.txt", "0 1\n5 1\n5 2\n"),
+  ])
+  expect outcome == refusal(4, message)
+}

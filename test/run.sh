@@ -73,3 +73,35 @@ done
 printf 'storm s e ../a\nrelease e 200\n' > job/plan
 expect_failure 3 'missing: ../a' --check job/plan pond
 expect_failure 3 'missing: job' --check job pond
+
+# Storms with one PATH get the same hydrograph, whatever happens to the file after it's been read.
+expect_one_hydrograph() {
+  printf 'storm a e %s\nstorm slow e %s\nstorm b e %s 40\nfreeboard e 0\n' "$1" "$2" "$1" > plan
+  timeout 20 "$PROGRAM" --check plan pond > out
+  grep '^storm [ab] ' out | cut -d ' ' -f 3 | diff <(printf '100.000\n140.000\n') -
+}
+
+printf '0 100\n1 100\n' | tee small > replaced
+printf '0 10\n1 10\n' > smaller
+mkfifo pipe
+
+timeout 20 sh -c '{ mv smaller replaced; cat small; } > pipe' &
+expect_one_hydrograph replaced pipe
+wait $!
+
+timeout 20 sh -c 'cat small > pipe' &
+expect_one_hydrograph pipe small
+wait $!
+
+printf 'stage 100 0\nstage 101 300\nstage 102 800\n' > site
+printf 'orifice low 100.05 7854 0.61\nweir spillway 101.5 3 1.7\n' >> site
+printf 'storm b e /dev/stdin 40\nstorm a e /dev/stdin\nrelease e 22\n' > plan
+code=0
+printf '0 0\n600 400\n1800 0\n' | "$PROGRAM" --check plan site > out || code=$?
+[ $code = 1 ]
+diff - out <<'END'
+storm b 560.000 24.184 101.349191 0.000000
+storm a 400.000 21.426 101.069794 0.000000
+fail release e 22.000 24.184 b
+verdict fail
+END
