@@ -137,6 +137,18 @@ fn read_design(given: CheckArguments) -> Design {
     }
   }
 
+  // P13: each storm comes from a reading of its own PATH, and no PATH has two readings to differ.
+  claim before read_storm(_, path, _) { read_storm(path: path) never called }
+  claim if succeeds {
+    any PlanFile.finish(_, _) returned plan {
+      result.storms.size == plan.storms.size and every i, storm in result.storms {
+        any read_storm(_, path, _) returned hydrograph {
+          path == plan.storms[i].path and storm.scenario.hydrograph == hydrograph
+        }
+      }
+    }
+  }
+
   (pond, start_storage) = read_pond(given.pond)
   plan = naming_file(given.plan, () => {
     var file = PlanFile()
@@ -153,6 +165,9 @@ fn read_design(given: CheckArguments) -> Design {
         and storm.scenario.pond == pond
         and storm.scenario.start_storage == start_storage
         and is_read_with(storm.scenario.hydrograph, plan.storms[j].allowance)
+        and any read_storm(_, path, _) returned hydrograph {
+          path == plan.storms[j].path and storm.scenario.hydrograph == hydrograph
+        }
     }
 
     hydrograph = read_storm(given.plan, planned.path, planned.allowance)
