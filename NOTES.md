@@ -40,7 +40,6 @@ None.
 - A reader that closes the output pipe early causes a `write` failure, whatever a check's verdict.
 - A storm's PATH may hold any bytes but spaces and tabs, and may leave PLAN's folder by `..` or a
   link. PLAN's folder is the one in the argument, even if PLAN is a link to somewhere else.
-- A file is read once for each storm that names it, so one pipe can't serve two allowances.
 - A drain LEVEL outside −1000 to 10000 m is a bad line, so it's reported before `incomplete` or
   `unknown`. A DEPTH isn't a level, so it can't start with `-`.
 - `dry` and `drain` go by the level alone, as FIRST does, even if a trickle leaves.

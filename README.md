@@ -61,6 +61,9 @@ A storm's path starts from PLAN's folder, and may lead to any file that you can 
 takes about as long as routing it alone until it has drained. They're all read first, so 100 storms
 of 100,000 rows take 270 MB, and routing each for a week with 50 outlets took 4.5 minutes in all.
 
+Storms whose PATH is written the same, byte for byte, get the same contents, even from a pipe.
+Nothing is promised for two spellings, such as `h` and `./h`.
+
 ## Climate allowances
 
 An allowance raises a storm's flows by a whole percentage from 0 to 200, to the nearest 0.001 L/s. A
@@ -141,6 +144,8 @@ written in the right file or option. Numbers such as R24 and P7 name SPEC.md's r
 - There's a verdict only if every storm's event has at least one limit (P12).
 - Each storm starts from the pond's start, and its figures are those of routing it alone with the
   same allowance, whatever the tail (P9).
+- No PATH is read twice, and each storm is what its PATH gave, raised by its own allowance. So
+  storms with the same PATH have the same rows before they're raised (P13).
 - A drain time is the one that routing to second 604800 gives, though the program stops sooner when
   the water has drained or stands still.
 - Adding rows of zero flow to the end of a storm that ends at zero changes nothing in the output, at
@@ -167,12 +172,12 @@ that the claims share with the code, such as `Stages.capacity`, and the limits i
   ordinary pond, it's run on two storms of hours and one of 3000 rows. R9 alone is compared over
   segments of days. A check is compared with src/check_model.tests, on generated plans of up to 4
   short storms and 5 limits in small ponds. Draining at the very end of the week has examples. The
-  generated storms come with and without allowances.
+  generated storms come with and without allowances, and some share a file.
 - The summary and the rows balance when they're read back from the text (P6), and a redundant
   hydrograph row doesn't change the summary, with or without an allowance (the other half of P7).
 - That a megabyte of comment, blanks, leading zeros or junk is read under a memory limit of 300 KB.
-- The largest single storm, a plan of 100 storms and 100 limits, pipes and a full disk, by the
-  scripts in test/.
+- The largest single storm, a plan of 100 storms and 100 limits, pipes, a file that's replaced
+  during a check and a full disk, by the scripts in test/.
 
 ## What's checked at run time
 

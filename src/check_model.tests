@@ -67,12 +67,13 @@ fn ModelLimit.text(self, places: Int) -> Text {
   "{@word} {@event} {rest}"
 }
 
-// Each storm's NAME is s0, s1 and so on, and so is its PATH.
+// Each storm's NAME is s0, s1 and so on. Its PATH is the NAME of the first with the same rows.
 pub fn CheckCase.plan_text(self) -> Text {
   var text = @limits.map(limit => "{limit.text(3)}\n").join("")
   for i, storm in @storms {
     percent = if storm.case.allowance > 0 { " {storm.case.allowance}" } else { "" }
-    text.add("storm s{i} {storm.event} s{i}{percent}\n")
+    first = @storms[..i].find_where(other => other.case.readings == storm.case.readings) else i
+    text.add("storm s{i} {storm.event} s{first}{percent}\n")
   }
 
   text
@@ -136,7 +137,8 @@ fn small_pond(edit rng: Rng) -> Case {
   Case { stages, outlets, start, readings: [], tail: 0 }
 }
 
-// Storms may tie or have several bursts, and each limit is close to the value of one of them.
+// Storms may tie, share a file or have several bursts, and each limit is close to the value of one
+// of them.
 pub fn drawn_check(seed: u64) -> CheckCase {
   var rng = random.new(seed)
   var case = small_pond(edit rng), storms = List<ModelStorm>(), limits = List<ModelLimit>()
@@ -148,6 +150,8 @@ pub fn drawn_check(seed: u64) -> CheckCase {
         time = if row == 0 { 0 } else { case.readings[row - 1].0 + 1 + rng.below(6) }
         case.readings.push((time, rng.below(2) * rng.below(30_000)))
       }
+
+      if i > 0 and rng.below(3) == 0 { case.readings = storms[rng.below(i)].case.readings }
     }
 
     storms.push(ModelStorm { event: "e{rng.below(2)}", case })

@@ -1,5 +1,5 @@
 // Reads the HYDRO file, a line at a time.
-import ./allowance { raised_flow, raised_readings }
+import ./allowance { can_raise, raised_flow, raised_readings, raised_rows }
 import ./fields { Number, Problem, Rejection, in_range, thousandths, whole }
 import ./hydrograph { Hydrograph, Reading }
 import ./units { Flow, Percent, Seconds }
@@ -7,45 +7,34 @@ import ./units { Flow, Percent, Seconds }
 const max_rows = 100_000
 
 // A time has no limit of its own. Only the end time does, and that's checked after every line.
-data Row { time: Number, flow: Flow }
+data Row { line_number: Int, time: Number, flow: Flow }
 
-// The lines that have been read so far, as they're written.
+// The lines that have been read so far, as they're written. The allowance is known from the start,
+// since a flow that it raises too far comes before a later bad line.
 pub type HydrographFile { pub readonly allowance: Percent, rows: List<Row> = [] }
 
 pub fn HydrographFile.new(allowance: Percent) -> HydrographFile { HydrographFile { allowance } }
 
 // Takes a line that isn't blank or a comment.
-pub fn HydrographFile.add_line(edit self, fields: [List<u8>]) {
+pub fn HydrographFile.add_line(edit self, line_number: Int, fields: [List<u8>]) {
   [time_field, flow_field] = fields else fail Problem.malformed
   time = whole(time_field)
   flow = in_range(Flow.of(thousandths(flow_field).value()))
   if Flow.of(raised_flow(flow, @allowance)) is none { fail Problem.range }
   if @rows.size == max_rows or (@rows.is_empty() and not time.is_zero()) { fail Problem.range }
   if @rows.last() is some(previous) and not time.exceeds(previous.time) { fail Problem.order }
-  @rows.push(Row { time, flow })
+  @rows.push(Row { line_number, time, flow })
 }
 
 pub fn HydrographFile.ends_flowing(self) -> Bool { @rows.last() is some(row) and row.flow > 0 }
 
-// Returns the raised hydrograph, and the time at which a run with this tail ends.
-pub fn HydrographFile.finish(self, tail: Seconds) -> (Hydrograph, Seconds) {
-  // With no allowance, no row is lost or changed (P11).
-  claim if succeeds and @allowance == 0 {
+// Returns the rows, and the time at which a run with this tail ends.
+pub fn HydrographFile.finish(self, tail: Seconds) -> (WrittenStorm, Seconds) {
+  // No row is lost or changed.
+  claim if succeeds {
     readings = result.0.readings
     readings.size == @rows.size and every i, row in @rows {
       readings[i].time == row.time.value() and readings[i].flow == row.flow
-    }
-  }
-
-  // At any allowance, it's all the written rows that are raised, and by this file's allowance.
-  claim if succeeds {
-    any raised_readings(written, allowance) returned readings {
-      allowance == @allowance
-        and result.0.readings == readings
-        and written.size == @rows.size
-        and every i, row in @rows {
-          written[i].time == row.time.value() and written[i].flow == row.flow
-        }
     }
   }
 
@@ -56,13 +45,40 @@ pub fn HydrographFile.finish(self, tail: Seconds) -> (Hydrograph, Seconds) {
 
   if @rows.size < 2 { fail Rejection { problem: :incomplete } }
   {
-    written =
+    readings =
       @rows.map(row => Reading { time: in_range(Seconds.of(row.time.value())), flow: row.flow })
 
-    hydrograph = Hydrograph(raised_readings(written, @allowance))
-    end_time = in_range(Seconds.of(hydrograph.last_time() + tail))
-    (hydrograph, end_time)
+    end_time = in_range(Seconds.of(readings[readings.size - 1].time + tail))
+    (WrittenStorm { readings, line_numbers: @rows.map(row => row.line_number) }, end_time)
   } catch problem {
     fail Rejection { problem }
   }
+}
+
+// A whole file's rows, which several storms may each raise by their own allowance.
+pub type WrittenStorm { pub readonly readings: List<Reading>, line_numbers: List<Int> }
+  where line_numbers.size == readings.size
+
+// R24 and R25: the hydrograph is all the written rows, raised by this allowance.
+pub spec fn WrittenStorm.gives(self, hydrograph: Hydrograph, allowance: Percent) -> Bool {
+  can_raise(@readings, allowance)
+    and hydrograph.readings == raised_rows(@readings, allowance, @readings.size)
+}
+
+pub fn WrittenStorm.raised(self, allowance: Percent) -> Hydrograph {
+  claim succeeds == can_raise(@readings, allowance)
+  claim if succeeds {
+    @gives(result, allowance) and result.last_time() == @readings[@readings.size - 1].time
+  }
+
+  // P11
+  claim if succeeds and allowance == 0 { result.readings == @readings }
+
+  for row, reading in @readings {
+    if Flow.of(raised_flow(reading.flow, allowance)) is none {
+      fail Rejection { problem: :range, line_number: @line_numbers[row] }
+    }
+  }
+
+  Hydrograph(raised_readings(@readings, allowance))
 }

@@ -3,12 +3,13 @@ import ./line { split_fields }
 fn parse(text: Str, tail: Seconds, allowance: Percent = 0) -> (Hydrograph, Seconds) {
   var file = HydrographFile(allowance)
   for i, line in text.lines() {
-    file.add_line(split_fields(line)) catch problem {
+    file.add_line(i + 1, split_fields(line)) catch problem {
       fail Rejection { problem, line_number: i + 1 }
     }
   }
 
-  file.finish(tail)
+  (written, end_time) = file.finish(tail)
+  (written.raised(allowance), end_time)
 }
 
 // Returns "ok", or the problem and its line.

@@ -12,8 +12,9 @@ import ./expected
 import ./expected_check
 import ./fields { Rejection }
 import ./hydrograph { Hydrograph }
-import ./hydrograph_file { HydrographFile }
+import ./hydrograph_file { HydrographFile, WrittenStorm }
 import ./input { read_lines }
+import ./plan { PlannedStorm }
 import ./plan_file { PlanFile }
 import ./pond { Pond }
 import ./pond_file { PondFile }
@@ -54,8 +55,9 @@ fn read_hydrograph(
 ) -> (Hydrograph, Seconds) {
   naming_file(name, () => {
     var file = HydrographFile(allowance)
-    read_lines(path, (_, fields) => file.add_line(fields))
-    file.finish(tail)
+    read_lines(path, (line_number, fields) => file.add_line(line_number, fields))
+    (written, end_time) = file.finish(tail)
+    (written.raised(allowance), end_time)
   })
 }
 
@@ -68,10 +70,10 @@ fn read_scenario(given: Arguments) -> Scenario {
   }
 
   claim if succeeds {
-    any HydrographFile.finish(file, tail) returned (hydrograph, end_time) {
+    any HydrographFile.finish(file, tail) returned (written, end_time) {
       file.allowance == given.allowance
         and tail == given.tail
-        and result.hydrograph == hydrograph
+        and written.gives(result.hydrograph, given.allowance)
         and result.end_time == end_time
     }
   }
@@ -89,10 +91,20 @@ fn storm_path(plan: Setting, written: Str) -> Path {
   )
 }
 
-fn read_storm(plan: Setting, path: Str, allowance: Percent) -> Hydrograph {
+// The allowance is that of the first storm with this PATH.
+fn read_storm(plan: Setting, path: Str, allowance: Percent) -> WrittenStorm {
+  claim if succeeds {
+    any HydrographFile.finish(file, _) returned (written, _) {
+      file.allowance == allowance and result == written
+    }
+  }
+
   naming_file(path, () => {
     var file = HydrographFile(allowance)
-    lacks_end = read_lines(storm_path(plan, path), (_, fields) => file.add_line(fields))
+    lacks_end = read_lines(
+      storm_path(plan, path),
+      (line_number, fields) => file.add_line(line_number, fields),
+    )
 
     // R26: the last flow may have lost some of its digits.
     if lacks_end and file.ends_flowing() { fail Rejection { problem: :incomplete } }
@@ -100,10 +112,10 @@ fn read_storm(plan: Setting, path: Str, allowance: Percent) -> Hydrograph {
   })
 }
 
-// The hydrograph is one that a file gave, when it was read with this allowance.
-spec fn is_read_with(hydrograph: Hydrograph, allowance: Percent) -> Bool {
-  any HydrographFile.finish(file, _) returned (finished, _) {
-    file.allowance == allowance and finished == hydrograph
+// The hydrograph is what the storm's PATH gave, raised by the storm's allowance.
+spec fn is_read_for(hydrograph: Hydrograph, planned: PlannedStorm) -> Bool {
+  any read_storm(_, path, _) returned written {
+    path == planned.path and written.gives(hydrograph, planned.allowance)
   }
 }
 
@@ -132,22 +144,13 @@ fn read_design(given: CheckArguments) -> Design {
   claim if succeeds {
     any PlanFile.finish(_, _) returned plan {
       result.storms.size == plan.storms.size and every i, storm in result.storms {
-        is_read_with(storm.scenario.hydrograph, plan.storms[i].allowance)
+        is_read_for(storm.scenario.hydrograph, plan.storms[i])
       }
     }
   }
 
-  // P13: each storm comes from a reading of its own PATH, and no PATH has two readings to differ.
+  // No PATH is read twice, so the storms that share one get the same rows (P13).
   claim before read_storm(_, path, _) { read_storm(path: path) never called }
-  claim if succeeds {
-    any PlanFile.finish(_, _) returned plan {
-      result.storms.size == plan.storms.size and every i, storm in result.storms {
-        any read_storm(_, path, _) returned hydrograph {
-          path == plan.storms[i].path and storm.scenario.hydrograph == hydrograph
-        }
-      }
-    }
-  }
 
   (pond, start_storage) = read_pond(given.pond)
   plan = naming_file(given.plan, () => {
@@ -156,7 +159,7 @@ fn read_design(given: CheckArguments) -> Design {
     file.finish(pond)
   })
 
-  var storms = List<Storm>()
+  var storms = List<Storm>(), still_needed = Map<Text, WrittenStorm>()
   for i, planned in plan.storms {
     invariant storms.size == i
     invariant every j, storm in storms {
@@ -164,13 +167,24 @@ fn read_design(given: CheckArguments) -> Design {
         and storm.event == plan.storms[j].event
         and storm.scenario.pond == pond
         and storm.scenario.start_storage == start_storage
-        and is_read_with(storm.scenario.hydrograph, plan.storms[j].allowance)
-        and any read_storm(_, path, _) returned hydrograph {
-          path == plan.storms[j].path and storm.scenario.hydrograph == hydrograph
-        }
+        and is_read_for(storm.scenario.hydrograph, plan.storms[j])
     }
 
-    hydrograph = read_storm(given.plan, planned.path, planned.allowance)
+    invariant every path, kept in still_needed {
+      any read_storm(_, name, _) returned written { name == path and written == kept }
+    }
+
+    invariant every j in i..plan.storms.size {
+      still_needed.has(plan.storms[j].path) or read_storm(path: plan.storms[j].path) never called
+    }
+
+    written = still_needed.swap_remove(planned.path)
+      else read_storm(given.plan, planned.path, planned.allowance)
+    hydrograph = naming_file(planned.path, () => written.raised(planned.allowance))
+    if plan.storms[i + 1..].any(later => later.path == planned.path) {
+      still_needed[planned.path] = written
+    }
+
     scenario = Scenario { pond, start_storage, hydrograph, end_time: max_seconds }
     storms.push(Storm { name: planned.name, event: planned.event, scenario })
   }
@@ -257,7 +271,7 @@ fn main() -> u8 uses Env.args, files.read, system.any_path, Stdin, Stdout, Log {
     read_lines,
     PondFile.finish,
     HydrographFile.add_line,
-    HydrographFile.finish,
+    WrittenStorm.raised,
     fields.Number.value,
   ]
 
