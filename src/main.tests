@@ -1096,3 +1096,20 @@ test "a flow that only a later storm raises too far fails on its line, at that s
   ])
   expect outcome == refusal(4, message)
 }
+
+const mark = "\u{feff}"
+
+test "a byte-order mark at the start of each file is skipped" with scenarios {
+  stdout = """
+    storm a 400.000 21.426 101.069794 0.000000
+    pass release e 22.000 21.426 a
+    verdict pass
+
+    """
+  outcome = site_check(
+    "{mark}storm a e h.txt\r\nrelease e 22\r\n",
+    storm: "{mark}0 0\r\n600 400\r\n1800 0\r\n",
+    pond: "{mark}# site pond\n{site_pond}",
+  )
+  expect outcome == CommandResult { stdout }
+}
