@@ -23,6 +23,7 @@ None.
 12. An allowance of 0, or none, changes no result.
 13. A check gives a verdict only if every storm is held to at least one limit.
 14. Storms with the same PATH are the same hydrograph, each raised by its own allowance.
+15. Putting a byte-order mark at the start of an input that has none changes no result.
 
 ## Other rules
 - A failure's DETAIL is just `PATH` or `PATH:LINE`, with control characters other than tab

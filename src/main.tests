@@ -1113,3 +1113,39 @@ test "a byte-order mark at the start of each file is skipped" with scenarios {
   )
   expect outcome == CommandResult { stdout }
 }
+
+test "P14: a mark at the start of any input, good or bad, changes no result" (seed: u64)
+    with scenarios {
+  set_time_limit(120s)
+  var rng = random.new(seed)
+  check = drawn_check(seed)
+  var files: List<(Text, Text)> = [
+    ("p.txt", check.storms[0].case.pond_text()),
+    ("plan.txt", check.plan_text()),
+  ]
+  for i, storm in check.storms { files.push(("s{i}", storm.case.hydrograph_text())) }
+  for edit file in files {
+    var lines = lines_of(file.1)
+    if rng.below(6) == 0 { damage(edit rng, edit lines) }
+    file.1 = laid_out(edit rng, lines)
+  }
+
+  storm = files[2].1
+  scenarios.run(main, autostart: false, () => {
+    for (path, text) in files { write_file(path, text) }
+    checked = run_command("--check plan.txt p.txt")
+    routed = run_command("p.txt s0")
+    expect run_command("p.txt -", input: mark + storm) == run_command("p.txt -", input: storm)
+    for (path, text) in files {
+      write_file(path, mark + text)
+      expect run_command("--check plan.txt p.txt") == checked
+      expect run_command("p.txt s0") == routed
+    }
+  })
+}
+
+test "a mark at any place in any file fails as the model says, or not at all" (seed: u64)
+    with scenarios {
+  set_time_limit(120s)
+  expect_model_with_stray(mark, seed)
+}

@@ -64,7 +64,7 @@ const blanks = ascii_set(" \t")
 // Each line that counts, with its number. A comment with a bare CR counts, and no file allows it.
 fn numbered_lines(text: Str) -> List<(Int, List<Str>)> {
   var lines = List<(Int, List<Str>)>()
-  pieces = text.split('\n').list()
+  pieces = text.trim_prefix("\u{feff}").split('\n').list()
   for i, piece in pieces {
     line = if i < pieces.size - 1 { piece.trim_suffix("\r") } else { piece }
     fields = line.split_in(blanks).filter(field => not field.is_empty())
