@@ -33,7 +33,8 @@ None.
 - A bad line is reported only once its file has been read to the end, since `missing` comes first.
   So a pipe that never ends gets no answer.
 - A CR ends a line only before an LF. Anywhere else outside a storm's PATH it's `malformed`, even
-  as the file's last byte. So is a byte-order mark.
+  as the file's last byte.
+- A byte-order mark past the very start of an input is `malformed`, except in a comment or a PATH.
 - A name of more than 32 characters is `malformed`. A well-formed number is never `malformed` for its
   length, and one that's too large is `range`.
 - `-0` is a valid level, and is 0. Any other number that starts with `-` is `malformed`.

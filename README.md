@@ -12,7 +12,7 @@ Build it with `stet build -o tmp/pondroute`.
 
 `--step N` prints a table with a row every N seconds, and `--tail N` runs on for N seconds after the
 storm. `--uplift PERCENT` raises the storm by a climate allowance. HYDRO may be `-`, for standard
-input.
+input. Any input may start with a UTF-8 byte-order mark.
 
     $ printf 'stage 0 0\nstage 1 1\nweir crest 0.5 1 1\nstart 0.4\n' > tmp/pond.txt
     $ printf '0 146\n1 76\n2 0\n' | tmp/pondroute --step 2 --tail 1 tmp/pond.txt -
@@ -162,10 +162,11 @@ that the claims share with the code, such as `Stages.capacity`, and the limits i
 - **Reading the command line and the files:** that the numbers which are routed are the ones that
   were written, that valid input is accepted, that a flow raised past the limit is refused on its
   line, and which failure is reported, with its message and exit code. Generated files are laid out
-  in the ways that the spec allows. They're also damaged, a CR is put at every place in small ones,
-  and storms are cut at every byte (R26). The failure is compared with a model's
+  in the ways that the spec allows. They're also damaged, a CR or a byte-order mark is put at every
+  place in small ones, and storms are cut at every byte (R26). The failure is compared with a model's
   (src/refusal_model.tests). The command line, unreadable files, storms' paths and the limits on
   counts have examples.
+- That a byte-order mark at the start of a generated input, good or bad, changes no result (P14).
 - **That the claims are the spec.** The whole output is compared with that of a slow model, which
   shares no code with them (src/model.tests). It's run on generated storms of up to 18 seconds, in
   small ponds and out to the limits on stage rows, outlets, levels, volumes and flows. In an

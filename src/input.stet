@@ -3,8 +3,10 @@ import io
 import ./fields { Problem, Rejection }
 import ./line { Line }
 
+const byte_order_mark = "\u{feff}"
+
 // Reads the next line, and its LF or CRLF. `Reader.read_line` isn't used, since it holds the whole
-// line, and drops a byte-order mark, which the spec doesn't allow.
+// line.
 fn next_line(edit reader: io.Reader) -> Line? {
   if reader.fill(1) == 0 { return none }
   var line = Line()
@@ -26,6 +28,8 @@ fn next_line(edit reader: io.Reader) -> Line? {
 // standard input if there's no path. Returns whether the last of those lines lacks its end.
 pub fn read_lines(path: Path?, add_line: fn(Int, [List<u8>]) fails Problem) -> ignorable Bool {
   var reader = io.reader_or_stdin(path), line_number = 0, lacks_end = false
+  _ = reader.fill(byte_order_mark.size)
+  if reader.buffered().starts_with(byte_order_mark) { reader.skip(byte_order_mark.size) }
   while next_line(edit reader) is some(line) {
     line_number += 1
     {

@@ -7,12 +7,12 @@ test "a bad line is reported with its number" with Stdin = FakeStdin.new("# stor
   expect refuse_every_line() fails Rejection { problem: :malformed, line_number: 2 }
 }
 
-const mixed_line_ends = "a b\r\n\r\n#\r\nc\r\r\nd\re\nf\r"
+const mixed_line_ends = "\u{feff}a b\r\n\r\n#\r\nc\r\r\nd\re\nf\r"
 
 test "lines are the same wherever a pipe pauses" with Stdin = FakeStdin.new("") {
   at = each(1..mixed_line_ends.size)
-  Stdin.after(1s, mixed_line_ends[..at])
-  Stdin.after(2s, mixed_line_ends[at..])
+  Stdin.after(1s, mixed_line_ends.bytes[..at])
+  Stdin.after(2s, mixed_line_ends.bytes[at..])
   var seen = ""
   read_lines(none, (number, fields) => {
     seen.add("{number}:{fields.map(field => field.utf8_lossy()).join(",")} ")

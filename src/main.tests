@@ -151,8 +151,8 @@ test "a comment may hold any bytes but a bare CR" with scenarios {
   expect_run("p.txt h.txt", pond, plain_storm, refusal(4, "repeat: p.txt:3"))
 }
 
-test "a byte-order mark, or a CR that isn't part of a CRLF, is malformed" with scenarios {
-  storm = each("\u{feff}0 1\n1 1\n", "0 1\r1 1\n", "0 1\r\r\n1 1\n", "0 1\r")
+test "a second byte-order mark, or a CR that isn't part of a CRLF, is malformed" with scenarios {
+  storm = each("{mark}{mark}0 1\n1 1\n", "0 1\r1 1\n", "0 1\r\r\n1 1\n", "0 1\r")
   expect_run("p.txt h.txt", plain_pond, storm, refusal(4, "malformed: h.txt:1"))
 }
 
