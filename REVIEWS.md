@@ -87,3 +87,7 @@ worst is first. The pond is that of 1, and `h` is `0 0 / 600 400 / 1800 0`.
 14. **`never` can mean only that the week ran out.** `h` meets `drain e 100.1 86400` in under 7 hours.
     The same storm starting at second 600,000 of a week's record fails it with `never`. Should the
     output tell that from a pond that can't drain?
+
+## The owner's answers
+1, 2, 6, 8, 12 and 13 are mended, and README.md says which cuts (2) still go unseen. The others stand
+as built.
