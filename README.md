@@ -59,7 +59,8 @@ it as `incomplete`. These cuts still go unseen, if what's left is valid:
 
 A storm's path starts from PLAN's folder, and may lead to any file that you can read. Each storm
 takes about as long as routing it alone until it has drained. They're all read first, so 100 storms
-of 100,000 rows take 270 MB, and routing each for a week with 50 outlets took 4.5 minutes in all.
+of 100,000 rows take up to 290 MB, and routing each for a week with 50 outlets took 4.5 minutes in
+all.
 
 Storms whose PATH is written the same, byte for byte, get the same contents, even from a pipe.
 Nothing is promised for two spellings, such as `h` and `./h`.
