@@ -9,6 +9,41 @@ import ./refusal_model { first_failure, first_plan_failure, first_storm_failure 
 import ./report { Step }
 import ./model { Case, Drawn, WideDrawn, ordinary_case }
 
+// A pond of one cubic metre with no outlets, a litre of rain, and a plan that they pass.
+const plain_pond = "stage 0 0\nstage 1 1\n"
+const plain_storm = "0 1\n1 1\n"
+const plain_plan = "storm a e h.txt\nrelease e 0\n"
+
+// The pond of SPEC.md's first example, and a storm that takes it over its weir.
+const weir_pond = "stage 0 0\nstage 1 1\nweir crest 0.5 1 1\nstart 0.4\n"
+const short_storm = "0 146\n1 76\n2 0\n"
+
+// A pond of 800 m³, and a storm of half an hour.
+const site_pond = """
+  stage 100 0
+  stage 101 300
+  stage 102 800
+  orifice low 100.05 7854 0.61
+  weir spillway 101.5 3 1.7
+
+  """
+
+const site_storm = "0 0\n600 400\n1800 0\n"
+
+const mark = "\u{feff}"
+
+// Runs `scene` on a simulated machine that has the program and these files.
+fn on_machine(files: [(Str, [u8])], scene: fn()) {
+  scenarios.run(main, autostart: false, files: files, scene)
+}
+
+// Runs the program once, on a machine that has these files.
+fn result_of(arguments: Str, files: [(Str, [u8])], input: [u8] = []) -> CommandResult {
+  var outcome = CommandResult {}
+  on_machine(files, () => { outcome = run_command(arguments, input: input) })
+  outcome
+}
+
 // Runs the program where p.txt holds `pond`, and h.txt holds `hydrograph`.
 fn expect_run(
   arguments: Str,
@@ -17,9 +52,12 @@ fn expect_run(
   expected: CommandResult,
   input: [u8] = [],
 ) {
-  scenarios.run(main, autostart: false, files: [("p.txt", pond), ("h.txt", hydrograph)], () => {
-    expect run_command(arguments, input: input) == expected
-  })
+  expect result_of(arguments, [("p.txt", pond), ("h.txt", hydrograph)], input) == expected
+}
+
+// Checks a plan, where h.txt holds `storm`.
+fn run_check(plan: Str, storm: Str = site_storm, pond: Str = site_pond) -> CommandResult {
+  result_of("--check plan.txt p.txt", [("p.txt", pond), ("plan.txt", plan), ("h.txt", storm)])
 }
 
 fn refusal(exit_code: Int, message: Str) -> CommandResult {
@@ -27,7 +65,7 @@ fn refusal(exit_code: Int, message: Str) -> CommandResult {
 }
 
 test "a weir starts within a second" with scenarios {
-  pond = "# test pond\nstage 0 0\nstage 1 1\nweir crest 0.5 1 1\nstart 0.4\n"
+  pond = "# test pond\n{weir_pond}"
   stdout = """
     row 0 0.400000 0.400000 0.000000 0.000000 0.000000
     row 1 0.510000 0.510000 0.111000 0.001000 0.000000
@@ -80,7 +118,6 @@ test "a full pond spills" with scenarios {
 }
 
 test "one mL arrives in the third second" with scenarios {
-  pond = "stage 0 0\nstage 1 1\n"
   stdout = """
     row 0 0.000000 0.000000 0.000000 0.000000 0.000000
     row 2 0.000000 0.000000 0.000000 0.000000 0.000000
@@ -94,7 +131,7 @@ test "one mL arrives in the third second" with scenarios {
     end_storage 0.000001
 
     """
-  expect_run("--step 2 p.txt h.txt", pond, "0 0\n3 0.001\n", CommandResult { stdout })
+  expect_run("--step 2 p.txt h.txt", plain_pond, "0 0\n3 0.001\n", CommandResult { stdout })
 }
 
 test "levels below zero, CRLF, comments and no last line end" with scenarios {
@@ -111,9 +148,6 @@ test "levels below zero, CRLF, comments and no last line end" with scenarios {
     """
   expect_run("p.txt h.txt --tail 2", pond, "# storm\n\n 0\t1000\n1 1000", CommandResult { stdout })
 }
-
-const plain_pond = "stage 0 0\nstage 1 1\n"
-const plain_storm = "0 1\n1 1\n"
 
 test "the owner's examples of failures" with scenarios {
   match each(0..6) {
@@ -181,18 +215,18 @@ test "a path with a line break still gives one line" with scenarios {
   expect_run("p.txt 'a\nb'", plain_pond, "", refusal(3, "missing: a\\x0ab"))
 }
 
+// Runs the program with its standard output closed.
+fn expect_write_failure(arguments: Str, files: [(Str, [u8])]) {
+  on_machine(files, () => {
+    process = start_command(arguments)
+    process.close_output()
+    expect process.wait_for_exit(1m) == 5
+    expect process.stderr() == "pondroute: write: standard output\n"
+  })
+}
+
 test "output that can't be written is a failure" with scenarios {
-  scenarios.run(
-    main,
-    autostart: false,
-    files: [("p.txt", plain_pond), ("h.txt", plain_storm)],
-    () => {
-      process = start_command("p.txt h.txt")
-      process.close_output()
-      expect process.wait_for_exit(1m) == 5
-      expect process.stderr() == "pondroute: write: standard output\n"
-    },
-  )
+  expect_write_failure("p.txt h.txt", [("p.txt", plain_pond), ("h.txt", plain_storm)])
 }
 
 type ShortStep = Int where 1 <= it <= 7
@@ -200,14 +234,13 @@ type ShortStep = Int where 1 <= it <= 7
 // Returns what the program prints for a valid input.
 fn output_for(case: Case, step: Step?) -> Text {
   options = if step is some(n) { "--step {n}" } else { "" }
-  var output = ""
-  scenarios.run(main, autostart: false, files: [("p.txt", case.pond_text())], () => {
-    result = run_command("{options} {case.options()} p.txt -", input: case.hydrograph_text())
-    expect result.exit_code == 0 and result.stderr == ""
-    output = result.stdout
-  })
-
-  output
+  outcome = result_of(
+    "{options} {case.options()} p.txt -",
+    [("p.txt", case.pond_text())],
+    input: case.hydrograph_text(),
+  )
+  expect outcome.exit_code == 0 and outcome.stderr == ""
+  outcome.stdout
 }
 
 test "the whole output matches the model's" (drawn: Drawn, step: ShortStep?) with scenarios {
@@ -350,19 +383,12 @@ fn expect_model_verdict(case: Case, seed: u64, to_pond: Damages, to_storm: Damag
   pond_text = laid_out(edit rng, pond)
   storm_text = laid_out(edit rng, storm)
   expected = first_failure(pond_text, storm_text, case.tail, case.allowance)
-  scenarios.run(
-    main,
-    autostart: false,
-    files: [("p.txt", pond_text), ("h.txt", storm_text)],
-    () => {
-      result = run_command("{case.options()} p.txt h.txt")
-      if expected is some(message) {
-        expect result == refusal(4, message)
-      } else {
-        expect result.exit_code == 0 and result.stderr == ""
-      }
-    },
-  )
+  outcome = result_of("{case.options()} p.txt h.txt", [("p.txt", pond_text), ("h.txt", storm_text)])
+  if expected is some(message) {
+    expect outcome == refusal(4, message)
+  } else {
+    expect outcome.exit_code == 0 and outcome.stderr == ""
+  }
 
   expected?.cut(':').0 else "ok"
 }
@@ -467,13 +493,6 @@ test "P7: nor does it out to the limits" (
   expect_extra_row_changes_nothing(case, choice, parts_before, parts_after)
 }
 
-// Runs the program on a machine that has these files.
-fn result_of(arguments: Str, files: [(Str, [u8])]) -> CommandResult {
-  var outcome = CommandResult {}
-  scenarios.run(main, autostart: false, files: files, () => { outcome = run_command(arguments) })
-  outcome
-}
-
 test "every limit is met with nothing to spare" with scenarios {
   plan = """
     # every limit is met with nothing to spare
@@ -504,14 +523,6 @@ test "every limit is met with nothing to spare" with scenarios {
 }
 
 test "a plan in another folder, with two events" with scenarios {
-  pond = """
-    stage 100 0
-    stage 101 300
-    stage 102 800
-    orifice low 100.05 7854 0.61
-    weir spillway 101.5 3 1.7
-
-    """
   plan = """
     storm 10-short y10 storms/10-short.txt
     storm 10-long y10 storms/10-long.txt
@@ -540,7 +551,7 @@ test "a plan in another folder, with two events" with scenarios {
 
     """
   outcome = result_of("p.txt --check job/plan.txt", [
-    ("p.txt", pond),
+    ("p.txt", site_pond),
     ("job/storms/10-short.txt", "0 0\n600 300\n1800 0\n"),
     ("job/storms/10-long.txt", "0 0\n3600 80\n10800 0\n"),
     ("job/storms/100-short.txt", "0 0\n600 800\n1800 0\n"),
@@ -651,8 +662,8 @@ test "a limit with no storm comes before a later LEVEL, and any storm's file" wi
 
 test "storms' files are read in plan order" with scenarios {
   outcome = result_of("--check job/plan.txt p.txt", [
-    ("p.txt", "stage 0 0\nstage 1 1\n"),
-    ("job/a.txt", "0 1\n1 1\n"),
+    ("p.txt", plain_pond),
+    ("job/a.txt", plain_storm),
     ("job/b.txt", "0 1\n5 1\n5 2\n"),
     ("job/plan.txt", "storm a e a.txt\nstorm b e b.txt\nstorm c e nope.txt\nrelease e 5\n"),
   ])
@@ -661,15 +672,13 @@ test "storms' files are read in plan order" with scenarios {
 
 test "--check takes no tail" with scenarios {
   outcome = result_of("--check plan.txt --tail 60 p.txt", [
-    ("p.txt", "stage 0 0\nstage 1 1\n"),
-    ("h.txt", "0 1\n1 1\n"),
+    ("p.txt", plain_pond),
+    ("h.txt", plain_storm),
     ("plan.txt", "storm a e h.txt\nrelease e 5\n"),
   ])
   expect outcome
     == refusal(2, "usage: expected --check PLAN, and one other path ({check_synopsis})")
 }
-
-const plain_plan = "storm a e h.txt\nrelease e 0\n"
 
 const plain_check =
   "storm a 1.000 0.000 0.001000 0.000000\npass release e 0.000 0.000 a\nverdict pass\n"
@@ -715,18 +724,23 @@ test "a check reads POND, then PLAN, then each storm" with scenarios {
 test "a check that can't be written is a failure, whatever its verdict" with scenarios {
   plan = plain_plan + each("", "freeboard e 1")
   files: List<(Str, [u8])> = [("p.txt", plain_pond), ("plan.txt", plan), ("h.txt", plain_storm)]
-  scenarios.run(main, autostart: false, files: files, () => {
-    process = start_command("--check plan.txt p.txt")
-    process.close_output()
-    expect process.wait_for_exit(1m) == 5
-    expect process.stderr() == "pondroute: write: standard output\n"
-  })
+  expect_write_failure("--check plan.txt p.txt", files)
+}
+
+// The path and the text of POND, of PLAN and then of each storm.
+fn check_files(check: CheckCase, plan: Str) -> List<(Text, Text)> {
+  var files: List<(Text, Text)> = [("p.txt", check.storms[0].case.pond_text()), ("plan.txt", plan)]
+  for i, storm in check.storms { files.push(("s{i}", storm.case.hydrograph_text())) }
+  files
+}
+
+fn as_bytes(files: [(Text, Text)]) -> List<(Str, [u8])> {
+  files.map(((path, text)) => (path[..], text.bytes))
 }
 
 fn check_result(check: CheckCase, plan: Str) -> CommandResult {
-  var files: List<(Text, Text)> = [("p.txt", check.storms[0].case.pond_text()), ("plan.txt", plan)]
-  for i, storm in check.storms { files.push(("s{i}", storm.case.hydrograph_text())) }
-  result_of("--check plan.txt p.txt", files.map(((path, text)) => (path[..], text.bytes)))
+  files = check_files(check, plan)
+  result_of("--check plan.txt p.txt", as_bytes(files))
 }
 
 // Returns the output.
@@ -809,11 +823,7 @@ test "damaged plans fail as the model says, or not at all" with scenarios {
     for _ in 0..seed % 4 { damage(edit rng, edit lines) }
     plan = laid_out(edit rng, lines)
     pond = "stage -1 0\nstage 1 1\nweir o0 0 1 1\n"
-    outcome = result_of("--check plan.txt p.txt", [
-      ("p.txt", pond),
-      ("plan.txt", plan),
-      ("h.txt", plain_storm),
-    ])
+    outcome = run_check(plan, plain_storm, pond)
     expected = first_plan_failure(plan)
     if expected is some(message) {
       expect outcome == refusal(if message.starts_with("missing") { 3 } else { 4 }, message)
@@ -828,9 +838,6 @@ test "damaged plans fail as the model says, or not at all" with scenarios {
   expect verdicts
     == Set.of(["ok", "malformed", "range", "repeat", "incomplete", "unknown", "missing"])
 }
-
-const weir_pond = "stage 0 0\nstage 1 1\nweir crest 0.5 1 1\nstart 0.4\n"
-const short_storm = "0 146\n1 76\n2 0\n"
 
 test "the table and the summary are those of the raised storm" with scenarios {
   stdout = """
@@ -933,8 +940,8 @@ test "storms may name one file with different allowances" with scenarios {
     verdict fail
 
     """
-  expect site_check(plan) == refusal(4, "unknown: plan.txt:3")
-  expect site_check(plan + "freeboard test 0\n") == CommandResult { exit_code: 1, stdout }
+  expect run_check(plan) == refusal(4, "unknown: plan.txt:3")
+  expect run_check(plan + "freeboard test 0\n") == CommandResult { exit_code: 1, stdout }
 }
 
 test "a bad allowance names the plan, and a flow that it raises too far names the storm's file"
@@ -953,31 +960,15 @@ test "a bad allowance names the plan, and a flow that it raises too far names th
   expect outcome == refusal(4, message)
 }
 
-const site_pond = """
-  stage 100 0
-  stage 101 300
-  stage 102 800
-  orifice low 100.05 7854 0.61
-  weir spillway 101.5 3 1.7
-
-  """
-
-const site_storm = "0 0\n600 400\n1800 0\n"
-
-// Checks a plan, where h.txt holds `storm`.
-fn site_check(plan: Str, storm: Str = site_storm, pond: Str = site_pond) -> CommandResult {
-  result_of("--check plan.txt p.txt", [("p.txt", pond), ("plan.txt", plan), ("h.txt", storm)])
-}
-
 test "a storm whose event has no limit is unknown, before any storm's file is read" with scenarios {
   plan = "storm a y100 {each("h.txt", "nope.txt")}\nstorm b Y100 h.txt 200\nrelease y100 22\n"
-  expect site_check(plan) == refusal(4, "unknown: plan.txt:2")
+  expect run_check(plan) == refusal(4, "unknown: plan.txt:2")
 }
 
 test "a storm that's cut off in a flow is incomplete" with scenarios {
   plan = "storm a e h.txt\nrelease e 20\n"
-  expect site_check(plan).exit_code == 1
-  expect site_check(plan, "0 0\n600 4") == refusal(4, "incomplete: h.txt")
+  expect run_check(plan).exit_code == 1
+  expect run_check(plan, "0 0\n600 4") == refusal(4, "incomplete: h.txt")
 }
 
 test "a cut comes after bad lines, and before the end time and the next storm" with scenarios {
@@ -988,7 +979,7 @@ test "a cut comes after bad lines, and before the end time and the next storm" w
     ("0 0\n600 0.001 ", "incomplete: h.txt"),
   )
   plan = "storm a e h.txt 25\nstorm b e nope.txt\nrelease e 20\n"
-  expect site_check(plan, storm) == refusal(4, message)
+  expect run_check(plan, storm) == refusal(4, message)
 }
 
 test "a storm's last row may lack its end, or have a flow" with scenarios {
@@ -1031,7 +1022,7 @@ test "a storm that's cut at any byte fails as the model says, or not at all" (
   var rng = random.new(seed)
   storm = laid_out(edit rng, lines_of(drawn.case().hydrograph_text()))
   files: List<(Str, [u8])> = [("p.txt", plain_pond), ("plan.txt", plain_plan)]
-  scenarios.run(main, autostart: false, files: files, () => {
+  on_machine(files, () => {
     for size in 0..=storm.size {
       cut = storm[..size]
       write_file("h.txt", cut)
@@ -1044,8 +1035,8 @@ test "a storm that's cut at any byte fails as the model says, or not at all" (
 test "a comment can't hide a line behind a bare CR" with scenarios {
   plan = "storm a e h.txt\nrelease e 22\n"
   pond = site_pond + "# wet pond\r\nstart 101\n"
-  expect site_check(plan, pond: pond).stdout.contains("fail release e 22.000 117.951 a")
-  expect site_check(plan, pond: pond.replace("\r\n", "\r")) == refusal(4, "malformed: p.txt:6")
+  expect run_check(plan, pond: pond).stdout.contains("fail release e 22.000 117.951 a")
+  expect run_check(plan, pond: pond.replace("\r\n", "\r")) == refusal(4, "malformed: p.txt:6")
 }
 
 // Puts `stray` at each place in each kind of file, and expects the failure that the model gives.
@@ -1054,9 +1045,8 @@ fn expect_model_with_stray(stray: Str, seed: u64) {
   pond = laid_out(edit rng, lines_of("# p\nstage -1 0\nstage 1 1\nweir o0 0 1 1\n# a b"))
   plan = laid_out(edit rng, lines_of("storm a e h.txt\n# a b\ndry e o0"))
   storm = laid_out(edit rng, lines_of("0 1\n1 0\n# a b"))
-  files: List<(Str, Str)> = [("p.txt", pond), ("plan.txt", plan), ("h.txt", storm)]
-  scenarios.run(main, autostart: false, () => {
-    for (path, text) in files { write_file(path, text) }
+  files: List<(Text, Text)> = [("p.txt", pond), ("plan.txt", plan), ("h.txt", storm)]
+  on_machine(as_bytes(files), () => {
     for (path, text) in files {
       for at in 0..=text.size {
         changed = "{text[..at]}{stray}{text[at..]}"
@@ -1097,8 +1087,6 @@ test "a flow that only a later storm raises too far fails on its line, at that s
   expect outcome == refusal(4, message)
 }
 
-const mark = "\u{feff}"
-
 test "a byte-order mark at the start of each file is skipped" with scenarios {
   stdout = """
     storm a 400.000 21.426 101.069794 0.000000
@@ -1106,7 +1094,7 @@ test "a byte-order mark at the start of each file is skipped" with scenarios {
     verdict pass
 
     """
-  outcome = site_check(
+  outcome = run_check(
     "{mark}storm a e h.txt\r\nrelease e 22\r\n",
     storm: "{mark}0 0\r\n600 400\r\n1800 0\r\n",
     pond: "{mark}# site pond\n{site_pond}",
@@ -1119,11 +1107,7 @@ test "P14: a mark at the start of any input, good or bad, changes no result" (se
   set_time_limit(120s)
   var rng = random.new(seed)
   check = drawn_check(seed)
-  var files: List<(Text, Text)> = [
-    ("p.txt", check.storms[0].case.pond_text()),
-    ("plan.txt", check.plan_text()),
-  ]
-  for i, storm in check.storms { files.push(("s{i}", storm.case.hydrograph_text())) }
+  var files = check_files(check, check.plan_text())
   for edit file in files {
     var lines = lines_of(file.1)
     if rng.below(6) == 0 { damage(edit rng, edit lines) }
@@ -1131,8 +1115,7 @@ test "P14: a mark at the start of any input, good or bad, changes no result" (se
   }
 
   storm = files[2].1
-  scenarios.run(main, autostart: false, () => {
-    for (path, text) in files { write_file(path, text) }
+  on_machine(as_bytes(files), () => {
     checked = run_command("--check plan.txt p.txt")
     routed = run_command("p.txt s0")
     expect run_command("p.txt -", input: mark + storm) == run_command("p.txt -", input: storm)
