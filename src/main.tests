@@ -81,7 +81,7 @@ test "a weir starts within a second" with scenarios {
     outlet crest 1 8.000
 
     """
-  expect_run("--step 1 --tail 1 p.txt h.txt", pond, "0 146\n1 76\n2 0\n", CommandResult { stdout })
+  expect_run("--step 1 --tail 1 p.txt h.txt", pond, short_storm, CommandResult { stdout })
 }
 
 test "an orifice, with HYDRO on standard input" with scenarios {
@@ -149,25 +149,16 @@ test "levels below zero, CRLF, comments and no last line end" with scenarios {
   expect_run("p.txt h.txt --tail 2", pond, "# storm\n\n 0\t1000\n1 1000", CommandResult { stdout })
 }
 
-test "the owner's examples of failures" with scenarios {
-  match each(0..6) {
-    0 => expect_run("", "", "", refusal(2, "usage: expected two paths ({synopsis})"))
-    1 => expect_run("nope.txt h.txt", "", plain_storm, refusal(3, "missing: nope.txt"))
-    2 => expect_run(
-      "p.txt h.txt",
-      "stage 0 0\nstage 1 abc\n",
-      plain_storm,
-      refusal(4, "malformed: p.txt:2"),
-    )
-    3 => expect_run("p.txt h.txt", plain_pond, "0 1\n5 1\n5 2\n", refusal(4, "order: h.txt:3"))
-    4 => expect_run("p.txt h.txt", plain_pond, "", refusal(4, "incomplete: h.txt"))
-    else => expect_run(
-      "p.txt h.txt",
-      plain_pond + "weir w 1 1 1.7\n",
-      plain_storm,
-      refusal(4, "range: p.txt:3"),
-    )
-  }
+test "a failure gives its word, its exit code and the file or line at fault" with scenarios {
+  (arguments, pond, storm, expected) = each(
+    ("", "", "", refusal(2, "usage: expected two paths ({synopsis})")),
+    ("nope.txt h.txt", "", plain_storm, refusal(3, "missing: nope.txt")),
+    ("p.txt h.txt", "stage 0 0\nstage 1 abc\n", plain_storm, refusal(4, "malformed: p.txt:2")),
+    ("p.txt h.txt", plain_pond, "0 1\n5 1\n5 2\n", refusal(4, "order: h.txt:3")),
+    ("p.txt h.txt", plain_pond, "", refusal(4, "incomplete: h.txt")),
+    ("p.txt h.txt", "{plain_pond}weir w 1 1 1.7\n", plain_storm, refusal(4, "range: p.txt:3")),
+  )
+  expect_run(arguments, pond, storm, expected)
 }
 
 test "skipped lines are counted, and standard input is named by a dash" with scenarios {
@@ -374,7 +365,7 @@ test "junk that's larger than memory is malformed" {
 type Damages = Int where 0 <= it <= 6
 
 // Returns the failure's word, or "ok".
-fn expect_model_verdict(case: Case, seed: u64, to_pond: Damages, to_storm: Damages) -> Text {
+fn expect_model_failure(case: Case, seed: u64, to_pond: Damages, to_storm: Damages) -> Text {
   var rng = random.new(seed)
   var pond = interleaved(edit rng, lines_of(case.pond_text()))
   var storm = lines_of(case.hydrograph_text())
@@ -399,18 +390,18 @@ test "damaged files fail as the model says, or not at all" (
   to_pond: Damages,
   to_storm: Damages,
 ) with scenarios {
-  _ = expect_model_verdict(drawn.case(), seed, to_pond, to_storm)
+  _ = expect_model_failure(drawn.case(), seed, to_pond, to_storm)
 }
 
-test "damage to a pond with several rows and outlets reaches every verdict" with scenarios {
+test "damage to a pond with several rows and outlets reaches every failure" with scenarios {
   set_time_limit(120s)
-  var verdicts = Set<Text>()
+  var failures = Set<Text>()
   for seed in 0..1500 {
     case = WideDrawn { seed: u64(seed), stages: 2 + seed % 4, outlets: 3, readings: 3 }.case()
-    verdicts.add(expect_model_verdict(case, u64(seed), seed % 5, seed % 3))
+    failures.add(expect_model_failure(case, u64(seed), seed % 5, seed % 3))
   }
 
-  expect verdicts == Set.of(["ok", "malformed", "range", "repeat", "order", "incomplete"])
+  expect failures == Set.of(["ok", "malformed", "range", "repeat", "order", "incomplete"])
 }
 
 // Reads a printed volume as mL.
@@ -516,7 +507,7 @@ test "every limit is met with nothing to spare" with scenarios {
     """
   outcome = result_of("--check plan.txt p.txt", [
     ("p.txt", "stage 0 0\nstage 1 1\nweir crest 0.5 1 1\nweir spillway 0.54 1 1\nstart 0.4\n"),
-    ("h.txt", "0 146\n1 76\n2 0\n"),
+    ("h.txt", short_storm),
     ("plan.txt", plan),
   ])
   expect outcome == CommandResult { exit_code: 0, stdout }
@@ -684,7 +675,7 @@ const plain_check =
   "storm a 1.000 0.000 0.001000 0.000000\npass release e 0.000 0.000 a\nverdict pass\n"
 
 test "a storm's path starts from PLAN's folder, unless it starts with a slash" with scenarios {
-  (plan, written, actual) = each(
+  (plan, path_in_plan, actual) = each(
     ("plan.txt", "-", "-"),
     ("job/plan.txt", "-", "job/-"),
     ("job/plan.txt", "h.txt", "job/h.txt"),
@@ -695,7 +686,7 @@ test "a storm's path starts from PLAN's folder, unless it starts with a slash" w
   outcome = result_of("--check {plan} p.txt", [
     ("p.txt", plain_pond),
     ("h.txt", "not this one"),
-    (plan.replace("./job//", "job/"), plain_plan.replace("h.txt", written)),
+    (plan.replace("./job//", "job/"), plain_plan.replace("h.txt", path_in_plan)),
     (actual, plain_storm),
   ])
   expect outcome == CommandResult { stdout: plain_check }
@@ -816,7 +807,7 @@ test "damaged plans fail as the model says, or not at all" with scenarios {
   set_time_limit(120s)
   storms = lines_of("storm a e h.txt\nstorm b 1 h.txt{each("", " 200")}")
   limits = lines_of("release e 5\nfreeboard 1 0.5\ndry e o0\ndrain e 0 60")
-  var verdicts = Set<Text>()
+  var failures = Set<Text>()
   for seed in 0..1500 {
     var rng = random.new(u64(seed))
     var lines = storms[..1 + rng.below(2)] + limits[rng.below(4)..]
@@ -832,10 +823,10 @@ test "damaged plans fail as the model says, or not at all" with scenarios {
       expect outcome.stdout.ends_with(["verdict pass\n", "verdict fail\n"][outcome.exit_code])
     }
 
-    verdicts.add(expected?.cut(':').0 else "ok")
+    failures.add(expected?.cut(':').0 else "ok")
   }
 
-  expect verdicts
+  expect failures
     == Set.of(["ok", "malformed", "range", "repeat", "incomplete", "unknown", "missing"])
 }
 
@@ -926,6 +917,7 @@ test "storms may name one file with different allowances" with scenarios {
     release y100 22
     release y100cc 22
     freeboard y100cc 0.3
+    freeboard test 0
 
     """
   stdout = """
@@ -940,8 +932,22 @@ test "storms may name one file with different allowances" with scenarios {
     verdict fail
 
     """
+  expect run_check(plan) == CommandResult { exit_code: 1, stdout }
+}
+
+test "a storm whose event has no limit is unknown, though the other events have theirs"
+    with scenarios {
+  plan = """
+    storm today y100 h.txt
+    storm future y100cc h.txt 40
+    storm most test h.txt 200
+    dry y100 spillway
+    release y100 22
+    release y100cc 22
+    freeboard y100cc 0.3
+
+    """
   expect run_check(plan) == refusal(4, "unknown: plan.txt:3")
-  expect run_check(plan + "freeboard test 0\n") == CommandResult { exit_code: 1, stdout }
 }
 
 test "a bad allowance names the plan, and a flow that it raises too far names the storm's file"
