@@ -63,6 +63,22 @@ test "P7: a row on the line changes nothing, though it would round off it" with 
 }
 
 // Its flows are so close together that many rows fall on the line between their neighbours.
+test "P7: nor does it on standard input, with a byte-order mark and no last line end"
+    with scenarios {
+  stdout = """
+    peak_level 0.011000 2000
+    peak_outflow 0.000 1
+    start_storage 0.000000
+    inflow 0.011000
+    outflow 0.000000
+    spill 0.000000
+    end_storage 0.011000
+
+    """
+  input = "\u{feff}0 0\n1000 0.005\n2000 0.010"
+  expect_run("--uplift 10 p.txt -", plain_pond, "", CommandResult { stdout }, input: input)
+}
+
 test "a raised storm with straight and level runs of rows matches the model" with scenarios {
   var rng = random.new(2), case = ordinary_case(0, start: none, tail: 0)
   case.allowance = each(1, 10, 50, 137, 200)
@@ -106,6 +122,17 @@ test "storms may name one file with different allowances" with scenarios {
 test "a flow that's raised past the limit is named by its line" with scenarios {
   storm = "0 800000\n1 0\n2 800000.001\n"
   expect_run("--uplift 25 p.txt h.txt", plain_pond, storm, refusal(4, "range: h.txt:3"))
+}
+
+test "a flow that's raised past the limit comes before a later bad line" with scenarios {
+  storm = "0 0\n1 800000.001\nx\n"
+  expect_run("--uplift 25 p.txt h.txt", plain_pond, storm, refusal(4, "range: h.txt:2"))
+}
+
+test "a shared file's flow that's raised past the limit comes before a later storm's file"
+    with scenarios {
+  plan = "storm a e h.txt\nstorm b e h.txt 25\nstorm c e nope.txt\nrelease e 22\n"
+  expect run_check(plan, "0 0\n# peak\n1 800000.001\n2 0\n") == refusal(4, "range: h.txt:3")
 }
 
 test "a bad allowance names the plan, and a flow that it raises too far names the storm's file"

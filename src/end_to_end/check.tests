@@ -3,9 +3,9 @@ import random
 import server/scenarios { CommandResult }
 import ../check_model { CheckCase, ModelLimit, ModelStorm, drawn_check }
 import ../input_model { laid_out, lines_of, respell_numbers }
-import ../main { as_bytes, result_of }
+import ../main { as_bytes, result_of, run_check }
 import ../model { Case, WideDrawn }
-import ./samples { plain_plan, plain_pond, plain_storm, short_storm, site_pond }
+import ./samples { plain_plan, plain_pond, plain_storm, short_storm, site_pond, site_storm }
 import ./single_run { output_for }
 
 const plain_check =
@@ -195,6 +195,39 @@ test "draining waits for a second burst, and not for rows of zero flow" with sce
     ("one.txt", "0 0\n2 400\n4 0\n"),
     ("two.txt", "0 0\n2 400\n4 0\n60 0\n62 200\n64 0\n"),
     ("padded.txt", "0 0\n2 400\n4 0\n500 0\n"),
+    ("plan.txt", plan),
+  ])
+  expect outcome == CommandResult { exit_code: 1, stdout }
+}
+
+test "water never drains to a weir's crest, but does to 1 mm above it" with scenarios {
+  pond = "stage 100 0\nstage 101 300\nstage 102 800\nweir spillway 101.5 3 1.7\nstart 101.5\n"
+  plan = "storm a e h.txt\ndrain e 101.5 604800\ndrain e 101.501 86400\n"
+  stdout = """
+    storm a 400.000 330.555 101.661355 0.000000
+    fail drain e 101.500000 604800 never a
+    pass drain e 101.501000 86400 6397 a
+    verdict fail
+
+    """
+  expect run_check(plan, pond: pond) == CommandResult { exit_code: 1, stdout }
+}
+
+test "draining counts from the highest peak, so a larger second burst can take less time"
+    with scenarios {
+  plan = "storm smaller a a.txt\nstorm larger b b.txt\ndrain a 100.1 36000\ndrain b 100.1 36000\n"
+  stdout = """
+    storm smaller 400.000 21.426 101.069794 0.000000
+    storm larger 400.000 22.546 101.179170 0.000000
+    fail drain a 100.100000 36000 41381 smaller
+    pass drain b 100.100000 36000 25421 larger
+    verdict fail
+
+    """
+  outcome = result_of("--check plan.txt p.txt", [
+    ("p.txt", site_pond),
+    ("a.txt", "{site_storm}20000 0\n20600 300\n21800 0\n"),
+    ("b.txt", "{site_storm}20000 0\n20600 400\n21800 0\n"),
     ("plan.txt", plan),
   ])
   expect outcome == CommandResult { exit_code: 1, stdout }

@@ -171,6 +171,11 @@ test "a storm that's cut off in a flow is incomplete" with scenarios {
   expect run_check(plan, "0 0\n600 4") == refusal(4, "incomplete: h.txt")
 }
 
+test "a storm that's cut off is incomplete, though it also ends too late" with scenarios {
+  expect run_check("storm a e h.txt\nrelease e 22\n", "0 0\n604801 4")
+    == refusal(4, "incomplete: h.txt")
+}
+
 test "a cut comes after bad lines, and before the end time and the next storm" with scenarios {
   (storm, message) = each(
     ("0 0\n0 4", "order: h.txt:2"),

@@ -4,7 +4,7 @@ import server/scenarios { CommandResult }
 import ../main { expect_run, result_of }
 import ../model { Case, Drawn, WideDrawn, ordinary_case }
 import ../report { Step }
-import ./samples { plain_pond, short_storm, weir_pond }
+import ./samples { plain_pond, short_storm, site_pond, site_storm, weir_pond }
 
 type ShortStep = Int where 1 <= it <= 7
 
@@ -67,6 +67,27 @@ fn expect_extra_row_changes_nothing(
   expect output_for(case, none) == expected
 }
 
+test "a storm of half an hour in a site's pond" with scenarios {
+  stdout = """
+    row 0 100.000000 0.000000 0.000000 0.000000 0.000000
+    row 900 100.725206 217.561994 225.000000 7.438006 0.000000
+    row 1800 101.068418 334.209106 135.000000 18.352888 0.000000
+    row 2700 101.030242 315.121198 0.000000 19.087908 0.000000
+    row 2800 101.026045 313.022828 0.000000 2.098370 0.000000
+    peak_level 101.069794 1736
+    peak_outflow 21.426 1724
+    start_storage 0.000000
+    inflow 360.000000
+    outflow 46.977172
+    spill 0.000000
+    end_storage 313.022828
+    outlet low 213 21.426
+    outlet spillway never 0.000
+
+    """
+  expect_run("--step 900 --tail 1000 p.txt h.txt", site_pond, site_storm, CommandResult { stdout })
+}
+
 test "a weir starts within a second" with scenarios {
   pond = "# test pond\n{weir_pond}"
   stdout = """
@@ -118,6 +139,22 @@ test "a full pond spills" with scenarios {
 
     """
   expect_run("p.txt h.txt", pond, "0 1200\n1 1200\n", CommandResult { stdout })
+}
+
+test "a pond that starts full, in a file whose name starts with a dash" with scenarios {
+  stdout = """
+    peak_level 1.000000 0
+    peak_outflow 5.000 1
+    start_storage 1.000000
+    inflow 0.015000
+    outflow 0.003000
+    spill 0.012000
+    end_storage 1.000000
+    outlet w 0 1.000
+
+    """
+  pond = "start 1\nweir w 0.99 1 1\nstage -0 0\nstage 1 1\n"
+  expect result_of("-p h.txt", [("-p", pond), ("h.txt", "0 5\n3 5\n")]) == CommandResult { stdout }
 }
 
 test "one mL arrives in the third second" with scenarios {
