@@ -1,24 +1,14 @@
-import ./line { split_fields }
+import ./input { problem_from, read_text }
 
 fn parse(text: Str, tail: Seconds, allowance: Percent = 0) -> (Hydrograph, Seconds) {
   var file = HydrographFile(allowance)
-  for i, line in text.lines() {
-    file.add_line(i + 1, split_fields(line)) catch problem {
-      fail Rejection { problem, line_number: i + 1 }
-    }
-  }
-
+  read_text(text, (line_number, fields) => file.add_line(line_number, fields))
   (written, end_time) = file.finish(tail)
   (written.raised(allowance), end_time)
 }
 
-// Returns "ok", or the problem and its line.
-fn verdict(text: Str, tail: Seconds = 0, allowance: Percent = 0) -> Text {
-  _ = parse(text, tail, allowance) catch e {
-    return if e.line_number is some(number) { "{e.problem.name} {number}" } else { e.problem.name }
-  }
-
-  "ok"
+fn problem_in(text: Str, tail: Seconds = 0, allowance: Percent = 0) -> Text {
+  problem_from(() => parse(text, tail, allowance))
 }
 
 test "the run ends a tail after the last row" {
@@ -28,42 +18,42 @@ test "the run ends a tail after the last row" {
 }
 
 test "bad lines" {
-  expect verdict("0 1\n" + each("1", "1 1 1", "1.0 1", "-1 1", "1 -1", "x 9999999"))
+  expect problem_in("0 1\n" + each("1", "1 1 1", "1.0 1", "-1 1", "1 -1", "x 9999999"))
     == "malformed 2"
-  expect verdict("0 1000000\n" + each("1 1000000.001", "0 1000001")) == "range 2"
-  expect verdict("1 1\n2 1") == "range 1"
-  expect verdict("0 1\n5 1\n" + each("5 1", "04 1")) == "order 3"
-  expect verdict(each("", "0 1")) == "incomplete"
+  expect problem_in("0 1000000\n" + each("1 1000000.001", "0 1000001")) == "range 2"
+  expect problem_in("1 1\n2 1") == "range 1"
+  expect problem_in("0 1\n5 1\n" + each("5 1", "04 1")) == "order 3"
+  expect problem_in(each("", "0 1")) == "incomplete"
 }
 
 test "the end time has a limit, which is checked after every line" {
   huge = "9".repeat(30)
-  expect verdict("0 1\n604800 1") == "ok"
-  expect verdict("0 1\n1 1", tail: 604_799) == "ok"
-  expect verdict("0 1\n1 1", tail: 604_800) == "range"
-  expect verdict(each("0 1\n604801 1", "0 1\n{huge} 1\n1{huge} 1")) == "range"
-  expect verdict("0 1\n604801 1\nx") == "malformed 3"
-  expect verdict("0 1\n{huge} 1\n{huge} 1") == "order 3"
+  expect problem_in("0 1\n604800 1") == "ok"
+  expect problem_in("0 1\n1 1", tail: 604_799) == "ok"
+  expect problem_in("0 1\n1 1", tail: 604_800) == "range"
+  expect problem_in(each("0 1\n604801 1", "0 1\n{huge} 1\n1{huge} 1")) == "range"
+  expect problem_in("0 1\n604801 1\nx") == "malformed 3"
+  expect problem_in("0 1\n{huge} 1\n{huge} 1") == "order 3"
 }
 
 test "one row too many is out of range" {
   rows = List.filled_by(100_000, time => "{time} 1\n").join("")
-  expect verdict(rows) == "ok"
-  expect verdict(rows + "0 1") == "range 100001"
-  expect verdict(rows + "100000 x") == "malformed 100001"
+  expect problem_in(rows) == "ok"
+  expect problem_in(rows + "0 1") == "range 100001"
+  expect problem_in(rows + "100000 x") == "malformed 100001"
 }
 
 test "a raised flow has to be within the limit, once it's rounded" {
-  expect verdict("0 0\n1 800000", allowance: 25) == "ok"
-  expect verdict("0 0\n1 800000.001", allowance: 25) == "range 2"
-  expect verdict("0 0\n1 909090.909", allowance: 10) == "ok"  // 999999.9999
-  expect verdict("0 0\n1 990099.010", allowance: 1) == "ok"   // 1000000.0001
-  expect verdict("0 0\n1 990099.011", allowance: 1) == "range 2"
+  expect problem_in("0 0\n1 800000", allowance: 25) == "ok"
+  expect problem_in("0 0\n1 800000.001", allowance: 25) == "range 2"
+  expect problem_in("0 0\n1 909090.909", allowance: 10) == "ok"  // 999999.9999
+  expect problem_in("0 0\n1 990099.010", allowance: 1) == "ok"   // 1000000.0001
+  expect problem_in("0 0\n1 990099.011", allowance: 1) == "range 2"
 }
 
 test "a flow that's raised too far is a failure of its own line" {
-  expect verdict("0 400000", allowance: 200) == "range 1"
-  expect verdict("0 0\n" + each("0 400000", "1 400000\nx", "1 400000\n2 800000"), allowance: 200)
+  expect problem_in("0 400000", allowance: 200) == "range 1"
+  expect problem_in("0 0\n" + each("0 400000", "1 400000\nx", "1 400000\n2 800000"), allowance: 200)
     == "range 2"
-  expect verdict("0 0\nx 400000", allowance: 200) == "malformed 2"
+  expect problem_in("0 0\nx 400000", allowance: 200) == "malformed 2"
 }

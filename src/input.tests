@@ -1,6 +1,22 @@
 import system { FakeStdin }
 import tasks
 
+// Passes each line of `text` to `add_line`, as if it were read from a file.
+pub fn read_text(text: Str, add_line: fn(Int, [List<u8>]) fails Problem) {
+  with Stdin = FakeStdin.new(text) {
+    read_lines(none, add_line) catch io.Error(e) { panic("a fake input can be read: {e}") }
+  }
+}
+
+// Returns "ok", or the problem that `parse` fails with and its line.
+pub fn problem_from<T>(parse: fn() -> T fails Rejection) -> Text {
+  _ = parse() catch e {
+    return if e.line_number is some(number) { "{e.problem.name} {number}" } else { e.problem.name }
+  }
+
+  "ok"
+}
+
 fn refuse_every_line() { read_lines(none, (_, _) => fail Problem.malformed) }
 
 test "a bad line is reported with its number" with Stdin = FakeStdin.new("# storm\nx\ny\n") {

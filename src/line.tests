@@ -1,6 +1,6 @@
 import ./fields { Number, signed_millionths, thousandths, whole }
 
-pub fn split_fields(text: [u8]) -> List<List<u8>> {
+fn split_fields(text: [u8]) -> List<List<u8>> {
   var line = Line()
   for byte in text { line.add(byte) }
   line.fields

@@ -1,4 +1,4 @@
-import ./line { split_fields }
+import ./input { problem_from, read_text }
 import ./outlets { Outlet }
 import ./stages { Stage, Stages }
 
@@ -9,12 +9,7 @@ fn weir() -> Outlet {
 // Reads a plan for a pond that goes from -1 m to 1 m, and has that weir.
 fn parse(text: Str) -> Plan {
   var file = PlanFile()
-  for i, line in text.lines() {
-    file.add_line(i + 1, split_fields(line)) catch problem {
-      fail Rejection { problem, line_number: i + 1 }
-    }
-  }
-
+  read_text(text, (line_number, fields) => file.add_line(line_number, fields))
   rows: List<Stage> = [
     Stage { level: -1_000_000, volume: 0 },
     Stage { level: 1_000_000, volume: 9 },
@@ -22,14 +17,7 @@ fn parse(text: Str) -> Plan {
   file.finish(Pond { stages: Stages { rows }, outlets: [weir()] })
 }
 
-// Returns "ok", or the problem and its line.
-fn verdict(text: Str) -> Text {
-  _ = parse(text) catch e {
-    return if e.line_number is some(number) { "{e.problem.name} {number}" } else { e.problem.name }
-  }
-
-  "ok"
-}
+fn problem_in(text: Str) -> Text { problem_from(() => parse(text)) }
 
 const one_storm = "storm a e h.txt\n"
 
@@ -54,7 +42,7 @@ test "a path is kept as it's written, up to 1024 bytes" {
   piece = each("0", "1", "x", "é", "0./-")
   path = piece.repeat(1024 / piece.size)
   expect parse("storm a e {path}\ndry e w").storms[0].path == path
-  expect verdict("storm a e {path}{each("0", "x", "0".repeat(2000))}\ndry e w") == "malformed 1"
+  expect problem_in("storm a e {path}{each("0", "x", "0".repeat(2000))}\ndry e w") == "malformed 1"
 }
 
 test "a storm's allowance is its field after PATH, if it has one" {
@@ -89,13 +77,13 @@ test "malformed lines" {
     "drain e 0 -1",
     "drain e 0 1 1",
   )
-  expect verdict(one_storm + line) == "malformed 2"
+  expect problem_in(one_storm + line) == "malformed 2"
 }
 
 test "each limit is allowed" {
   least = "release e 0\nfreeboard e 0\ndrain e -1 0\n"
   most = "release e 1000000\nfreeboard e 1000\ndrain e 1 604800\n"
-  expect verdict(one_storm + least + most) == "ok"
+  expect problem_in(one_storm + least + most) == "ok"
 }
 
 test "just past each limit is out of range" {
@@ -109,47 +97,48 @@ test "just past each limit is out of range" {
     "drain e -1.001 0",
     "drain e 1.001 0",
   )
-  expect verdict(one_storm + line) == "range 2"
+  expect problem_in(one_storm + line) == "range 2"
 }
 
 test "a plan needs a storm and a limit, and no two storms share a name" {
-  expect verdict(each("", one_storm, "release e 1")) == "incomplete"
-  expect verdict(one_storm + "storm A e h.txt\nstorm a other g.txt") == "repeat 3"
+  expect problem_in(each("", one_storm, "release e 1")) == "incomplete"
+  expect problem_in(one_storm + "storm A e h.txt\nstorm a other g.txt") == "repeat 3"
 }
 
 test "a limit's event needs a storm, and its outlet has to be in the pond" {
   line = each("release a 1", "freeboard E 1", "dry x w", "dry e W", "drain x 0 0")
-  expect verdict(one_storm + line) == "unknown 2"
+  expect problem_in(one_storm + line) == "unknown 2"
 }
 
 test "the first storm whose event has no limit is unknown, after the limits' own failures" {
   storms = "{one_storm}storm b E h\nstorm c x h\n"
-  expect verdict("dry e w\n{storms}") == "unknown 3"
-  expect verdict("dry e w\n{storms}freeboard E 0") == "unknown 4"
-  expect verdict("dry e w\n{storms}freeboard E 0\ndrain x 0 0") == "ok"
-  expect verdict(storms) == "incomplete"
-  expect verdict(storms + each("release y 1", "dry e W")) == "unknown 4"
-  expect verdict(storms + "drain e 2 0") == "range 4"
+  expect problem_in("dry e w\n{storms}") == "unknown 3"
+  expect problem_in("dry e w\n{storms}freeboard E 0") == "unknown 4"
+  expect problem_in("dry e w\n{storms}freeboard E 0\ndrain x 0 0") == "ok"
+  expect problem_in(storms) == "incomplete"
+  expect problem_in(storms + each("release y 1", "dry e W")) == "unknown 4"
+  expect problem_in(storms + "drain e 2 0") == "range 4"
 }
 
 test "one storm or limit too many is out of range, before it's repeated" {
   storms = List.filled_by(100, i => "storm s{i} e h\n").join("")
   limits = "release e 1\ndry e w\n".repeat(50)
-  expect verdict(storms + limits) == "ok"
-  expect verdict(storms + each("storm s100 e h", "storm s0 e h")) == "range 101"
-  expect verdict(limits + "freeboard e 1") == "range 101"
-  expect verdict(storms + limits + each("storm s! e h", "release e x")) == "malformed 201"
+  expect problem_in(storms + limits) == "ok"
+  expect problem_in(storms + each("storm s100 e h", "storm s0 e h")) == "range 101"
+  expect problem_in(limits + "freeboard e 1") == "range 101"
+  expect problem_in(storms + limits + each("storm s! e h", "release e x")) == "malformed 201"
 }
 
 test "the first failure wins" {
-  expect verdict(each("storm a! e h 201", "storm a e {"x".repeat(1025)} 201", "storm a e h 201 1"))
+  expect problem_in(
+    each("storm a! e h 201", "storm a e {"x".repeat(1025)} 201", "storm a e h 201 1")
+  ) == "malformed 1"
+  expect problem_in(each("drain e 99999 x", "release e! 9999999", "freeboard e! 9999"))
     == "malformed 1"
-  expect verdict(each("drain e 99999 x", "release e! 9999999", "freeboard e! 9999"))
-    == "malformed 1"
-  expect verdict("drain e 10000.001 0") == "range 1"
-  expect verdict("drain e 2 0") == "incomplete"
-  expect verdict("dry x x\ndrain e 2 0\n{one_storm}{one_storm}") == "repeat 4"
-  expect verdict("drain x 2 0\n{one_storm}") == "unknown 1"
-  expect verdict("dry e x\ndrain e 2 0\n{one_storm}") == "unknown 1"
-  expect verdict("drain e 2 0\ndry e x\n{one_storm}") == "range 1"
+  expect problem_in("drain e 10000.001 0") == "range 1"
+  expect problem_in("drain e 2 0") == "incomplete"
+  expect problem_in("dry x x\ndrain e 2 0\n{one_storm}{one_storm}") == "repeat 4"
+  expect problem_in("drain x 2 0\n{one_storm}") == "unknown 1"
+  expect problem_in("dry e x\ndrain e 2 0\n{one_storm}") == "unknown 1"
+  expect problem_in("drain e 2 0\ndry e x\n{one_storm}") == "range 1"
 }

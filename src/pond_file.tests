@@ -1,24 +1,12 @@
-import ./line { split_fields }
+import ./input { problem_from, read_text }
 
 fn parse(text: Str) -> (Pond, Volume) {
   var file = PondFile()
-  for i, line in text.lines() {
-    file.add_line(i + 1, split_fields(line)) catch problem {
-      fail Rejection { problem, line_number: i + 1 }
-    }
-  }
-
+  read_text(text, (line_number, fields) => file.add_line(line_number, fields))
   file.finish()
 }
 
-// Returns "ok", or the problem and its line.
-fn verdict(text: Str) -> Text {
-  _ = parse(text) catch e {
-    return if e.line_number is some(number) { "{e.problem.name} {number}" } else { e.problem.name }
-  }
-
-  "ok"
-}
+fn problem_in(text: Str) -> Text { problem_from(() => parse(text)) }
 
 const two_stages = "stage 0 0\nstage 1 1\n"
 
@@ -52,12 +40,12 @@ test "malformed lines" {
     "orifice a 0 1.0 1",
     "weir {"n".repeat(33)} 0 1 1",
   )
-  expect verdict(two_stages + line) == "malformed 3"
+  expect problem_in(two_stages + line) == "malformed 3"
 }
 
 test "each limit is allowed" {
   outlets = "orifice a -1000 1 0.001\norifice b 0 100000000 5\nweir c 0 0.001 1\nweir {"n".repeat(32)} 9999.999 1000 1"
-  expect verdict("stage -1000 0\nstage 10000 100000000\nstart 10000\n{outlets}") == "ok"
+  expect problem_in("stage -1000 0\nstage 10000 100000000\nstart 10000\n{outlets}") == "ok"
 }
 
 test "just past each limit is out of range" {
@@ -77,33 +65,33 @@ test "just past each limit is out of range" {
     "start 1.001",
     "start {"9".repeat(40)}",
   )
-  expect verdict(two_stages + line) == "range 3"
+  expect problem_in(two_stages + line) == "range 3"
 }
 
 test "stages start from no volume, and rise" {
-  expect verdict("stage 0 0.001") == "range 1"
-  expect verdict(two_stages + each("stage 1 2", "stage 2 1", "stage 0.5 0.5")) == "order 3"
-  expect verdict(each("", "stage 0 0", "weir a 5 1 1")) == "incomplete"
+  expect problem_in("stage 0 0.001") == "range 1"
+  expect problem_in(two_stages + each("stage 1 2", "stage 2 1", "stage 0.5 0.5")) == "order 3"
+  expect problem_in(each("", "stage 0 0", "weir a 5 1 1")) == "incomplete"
 }
 
 test "a name or a start can't be repeated" {
-  expect verdict("weir a 0 1 1\norifice A 0 1 1\norifice a 0 1 1") == "repeat 3"
-  expect verdict("start 0\n" + each("start 0", "start 1")) == "repeat 2"
+  expect problem_in("weir a 0 1 1\norifice A 0 1 1\norifice a 0 1 1") == "repeat 3"
+  expect problem_in("start 0\n" + each("start 0", "start 1")) == "repeat 2"
 }
 
 test "one row or outlet too many is out of range, before it's out of order or repeated" {
   rows = List.filled_by(1000, i => "stage {i} {i}\n").join("")
   outlets = List.filled_by(50, i => "weir w{i} 0 1 1\n").join("")
-  expect verdict(rows + outlets) == "ok"
-  expect verdict(rows + each("stage 1000 1000", "stage 0 0")) == "range 1001"
-  expect verdict(outlets + each("weir w50 0 1 1", "weir w0 0 1 1")) == "range 51"
-  expect verdict(rows + outlets + each("stage x 1000", "weir w50 x 1 1")) == "malformed 1051"
+  expect problem_in(rows + outlets) == "ok"
+  expect problem_in(rows + each("stage 1000 1000", "stage 0 0")) == "range 1001"
+  expect problem_in(outlets + each("weir w50 0 1 1", "weir w0 0 1 1")) == "range 51"
+  expect problem_in(rows + outlets + each("stage x 1000", "weir w50 x 1 1")) == "malformed 1051"
 }
 
 test "the first failure wins" {
-  expect verdict(each("stage 99999 x", "weir a 99999 0 x")) == "malformed 1"
-  expect verdict("start 0\nstart 99999") == "range 2"
-  expect verdict("weir a 5 1 1\n{two_stages}stage 0 0") == "order 4"
-  expect verdict("start 5\nweir a 5 1 1\n{two_stages}") == "range 1"
-  expect verdict("weir b 0 1 1\nweir a 5 1 1\nstart 5\n{two_stages}") == "range 2"
+  expect problem_in(each("stage 99999 x", "weir a 99999 0 x")) == "malformed 1"
+  expect problem_in("start 0\nstart 99999") == "range 2"
+  expect problem_in("weir a 5 1 1\n{two_stages}stage 0 0") == "order 4"
+  expect problem_in("start 5\nweir a 5 1 1\n{two_stages}") == "range 1"
+  expect problem_in("weir b 0 1 1\nweir a 5 1 1\nstart 5\n{two_stages}") == "range 2"
 }
