@@ -1,18 +1,13 @@
 import ./hydrograph { Hydrograph, Reading }
-import ./outlets { Outlet }
-import ./pond { Pond }
+import ./pond { unit_pond, weir_at }
 import ./scenario { Scenario }
-import ./stages { Stage, Stages }
 import ./units { Flow, max_seconds }
 
-fn weir() -> Outlet {
-  Outlet { name: "w", level: 500_000, shape: :weir(1000), coefficient: 1000 }
-}
+const crest = 500_000
 
-// Each storm is an event, and the flow of its one second. The pond holds 1 m³, and has that weir.
-// The requirement is event e's, and any other event only has to avoid spilling.
+// Each storm is an event, and the flow of its one second. The pond holds 1 m³, and has a weir at
+// `crest`. The requirement is event e's, and any other event only has to avoid spilling.
 fn assessed(storms: [(Str, Flow)], requirement: Requirement) -> Assessment {
-  rows: List<Stage> = [Stage { level: 0, volume: 0 }, Stage { level: 1_000_000, volume: 1_000_000 }]
   var limits: List<Limit> = [Limit { event: "e", requirement }]
   for (event, _) in storms {
     if event != "e" { limits.push(Limit { event, requirement: :freeboard(0) }) }
@@ -23,7 +18,7 @@ fn assessed(storms: [(Str, Flow)], requirement: Requirement) -> Assessment {
       name: "s",
       event,
       scenario: Scenario {
-        pond: Pond { stages: Stages { rows }, outlets: [weir()] },
+        pond: unit_pond([weir_at(crest)]),
         start_storage: 0,
         hydrograph: Hydrograph([Reading { time: 0, flow }, Reading { time: 1, flow }]),
         end_time: max_seconds,
@@ -42,7 +37,7 @@ test "the worst storm is the first of its event with the worst value" {
   (requirement, value): (Requirement, Int) = each(
     (:release(0), 1000),
     (:freeboard(0), 490_000),
-    (:dry(weir()), -10_000),
+    (:dry(weir_at(crest)), -10_000),
     (:drain(509_999, 0), 1),
   )
   storms: List<(Str, Flow)> = [
@@ -60,7 +55,7 @@ test "a limit is met with nothing to spare, and not with less" {
   (met, missed): (Requirement, Requirement) = each(
     (:release(8000), :release(7999)),
     (:freeboard(460_000), :freeboard(460_001)),
-    (:dry(Outlet { ..weir(), level: 540_000 }), :dry(Outlet { ..weir(), level: 539_999 })),
+    (:dry(weir_at(540_000)), :dry(weir_at(539_999))),
     (:drain(534_000, 1), :drain(534_000, 0)),
   )
   expect assessed([("e", large)], met).is_approved

@@ -1,12 +1,10 @@
 import ./input { problem_from, read_text }
-import ./outlets { Outlet }
+import ./pond { weir_at }
 import ./stages { Stage, Stages }
 
-fn weir() -> Outlet {
-  Outlet { name: "w", level: 500_000, shape: :weir(1000), coefficient: 1000 }
-}
+const crest = 500_000
 
-// Reads a plan for a pond that goes from -1 m to 1 m, and has that weir.
+// Reads a plan for a pond that goes from -1 m to 1 m, and has a weir named w at `crest`.
 fn parse(text: Str) -> Plan {
   var file = PlanFile()
   read_text(text, (line_number, fields) => file.add_line(line_number, fields))
@@ -14,7 +12,7 @@ fn parse(text: Str) -> Plan {
     Stage { level: -1_000_000, volume: 0 },
     Stage { level: 1_000_000, volume: 9 },
   ]
-  file.finish(Pond { stages: Stages { rows }, outlets: [weir()] })
+  file.finish(Pond { stages: Stages { rows }, outlets: [weir_at(crest)] })
 }
 
 fn problem_in(text: Str) -> Text { problem_from(() => parse(text)) }
@@ -30,11 +28,11 @@ test "lines may come in any order, and limits may repeat" {
     PlannedStorm { name: "e", event: "F", path: "-", allowance: 0 },
   ]
   expect plan.limits == [
-    Limit { event: "e", requirement: :dry(weir()) },
+    Limit { event: "e", requirement: :dry(weir_at(crest)) },
     Limit { event: "F", requirement: :drain(-500_000, 60) },
     Limit { event: "e", requirement: :release(1500) },
     Limit { event: "F", requirement: :freeboard(300_000) },
-    Limit { event: "e", requirement: :dry(weir()) },
+    Limit { event: "e", requirement: :dry(weir_at(crest)) },
   ]
 }
 

@@ -2,12 +2,13 @@ import ./stages { Stage }
 import ./units { Level }
 
 // A pond of one cubic metre and one metre deep, so its level in micrometres is its volume in mL.
-fn unit_pond(take outlets: List<Outlet>) -> Pond {
+pub fn unit_pond(take outlets: List<Outlet>) -> Pond {
   rows: List<Stage> = [Stage { level: 0, volume: 0 }, Stage { level: 1_000_000, volume: 1_000_000 }]
   Pond { stages: Stages { rows }, outlets }
 }
 
-fn weir_at(level: Level) -> Outlet {
+// A weir of 1 m with a coefficient of 1, as in SPEC.md's examples.
+pub fn weir_at(level: Level) -> Outlet {
   Outlet { name: "w", level, shape: :weir(1000), coefficient: 1000 }
 }
 
@@ -30,7 +31,7 @@ test "a pond with no outlets keeps all that fits" {
   expect unit_pond([]).settle(1_000_001) == Settlement { storage: 1_000_000, outflow: 0, spill: 1 }
 }
 
-// NOTES.md has this as an open question.
+// R14 and R19 go by the level alone, so they don't count this as the outlet flowing.
 test "water can leave while the level only reaches an outlet" {
   orifice = Outlet { name: "o", level: 100, shape: :orifice(1_000_000), coefficient: 1000 }
   expect unit_pond([orifice]).settle(150) == Settlement { storage: 100, outflow: 50, spill: 0 }

@@ -1,21 +1,13 @@
 import ./hydrograph { Hydrograph, Reading }
-import ./outlets { Outlet }
-import ./stages { Stage, Stages }
+import ./pond { unit_pond, weir_at }
 import ./units { Flow }
 
 // Routes a flow for each second through a pond whose level in micrometres is its volume in mL.
 fn routed(crests: [Level], start_storage: Volume, flows: [Flow], tail: Seconds = 0) -> Run {
-  rows: List<Stage> = [Stage { level: 0, volume: 0 }, Stage { level: 1_000_000, volume: 1_000_000 }]
-  outlets = crests.map(level => Outlet { name: "w", level, shape: :weir(1000), coefficient: 1000 })
+  pond = unit_pond(crests.map(level => weir_at(level)))
   hydrograph = Hydrograph(List.filled_by(flows.size, time => Reading { time, flow: flows[time] }))
   end_time = hydrograph.last_time() + tail
-  var run = Run(Scenario {
-    pond: Pond { stages: Stages { rows }, outlets },
-    start_storage,
-    hydrograph,
-    end_time,
-  })
-
+  var run = Run(Scenario { pond, start_storage, hydrograph, end_time })
   run.advance_to(end_time)
   run
 }
