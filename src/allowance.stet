@@ -15,27 +15,31 @@ pub fn raised_flow(flow: Flow, allowance: Percent) -> Int {
   (flow * (100 + allowance) + 50) / 100
 }
 
-pub spec fn can_raise(written: [Reading], allowance: Percent) -> Bool {
-  every reading in written { raised_flow(reading.flow, allowance) <= 1_000_000_000 }
+pub spec fn can_raise(readings: [Reading], allowance: Percent) -> Bool {
+  every reading in readings { raised_flow(reading.flow, allowance) <= 1_000_000_000 }
 }
 
 // R25: the row is on the line that joins its neighbours, and that line isn't level.
-spec fn lies_on_slope(written: [Reading], row: Int) -> Bool {
-  if row <= 0 or row >= written.size - 1 { return false }
-  (a, b, c) = (written[row - 1], written[row], written[row + 1])
+spec fn lies_on_slope(readings: [Reading], row: Int) -> Bool {
+  if row <= 0 or row >= readings.size - 1 { return false }
+  (a, b, c) = (readings[row - 1], readings[row], readings[row + 1])
   a.flow != b.flow
     and b.flow * (c.time - a.time) == a.flow * (c.time - b.time) + c.flow * (b.time - a.time)
 }
 
-// What the first `count` of the written rows become.
-pub spec fn raised_rows(written: [Reading], allowance: Percent, count: Int) -> [Reading] {
-  require can_raise(written, allowance), 0 <= count <= written.size
-  claim if allowance == 0 { result == written[..count] }
+// What the first `count` readings become, by R24 and R25. `raised_readings` is proved against this.
+pub spec fn exact_raised_readings(
+  readings: [Reading],
+  allowance: Percent,
+  count: Int,
+) -> [Reading] {
+  require can_raise(readings, allowance), 0 <= count <= readings.size
+  claim if allowance == 0 { result == readings[..count] }
 
   if count == 0 { return [] }
-  earlier = raised_rows(written, allowance, count - 1)
-  if allowance > 0 and lies_on_slope(written, count - 1) { return earlier }
-  row = written[count - 1]
+  earlier = exact_raised_readings(readings, allowance, count - 1)
+  if allowance > 0 and lies_on_slope(readings, count - 1) { return earlier }
+  row = readings[count - 1]
   earlier + [Reading { time: row.time, flow: raised_flow(row.flow, allowance) }]
 }
 
@@ -53,23 +57,23 @@ fn is_mid_slope(readings: [Reading], row: Int) -> Bool {
 
 // A row on the line between its neighbours mustn't change the summary (P7). Rounding could take it
 // off a sloping line, so there it's left out. A level line stays level.
-pub fn raised_readings(take written: List<Reading>, allowance: Percent) -> List<Reading> {
-  require every reading in written { Flow.of(raised_flow(reading.flow, allowance)) is not none }
-  claim result == raised_rows(written, allowance, written.size)
+pub fn raised_readings(take readings: List<Reading>, allowance: Percent) -> List<Reading> {
+  require every reading in readings { Flow.of(raised_flow(reading.flow, allowance)) is not none }
+  claim result == exact_raised_readings(readings, allowance, readings.size)
 
   // P11
-  claim if allowance == 0 { result == written }
+  claim if allowance == 0 { result == readings }
 
   // The storm still ends when it did.
-  claim if written.size > 0 {
-    result.size > 0 and result[result.size - 1].time == written[written.size - 1].time
+  claim if readings.size > 0 {
+    result.size > 0 and result[result.size - 1].time == readings[readings.size - 1].time
   }
 
-  if allowance == 0 { return written }
+  if allowance == 0 { return readings }
   var raised = List<Reading>()
-  raised.reserve_exact(written.size)  // A check holds all its storms in memory at once.
-  for row, reading in written {
-    if is_mid_slope(written, row) { continue }
+  raised.reserve_exact(readings.size)  // A check holds all its storms in memory at once.
+  for row, reading in readings {
+    if is_mid_slope(readings, row) { continue }
     raised.push(Reading { time: reading.time, flow: raised_flow(reading.flow, allowance) })
   }
 

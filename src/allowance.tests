@@ -1,8 +1,8 @@
 import ./units { Seconds }
 
 fn raised_pairs(rows: [(Seconds, Flow)], allowance: Percent) -> List<(Seconds, Flow)> {
-  written = rows.map(((time, flow)) => Reading { time, flow })
-  raised_readings(written, allowance).map(reading => (reading.time, reading.flow))
+  readings = rows.map(((time, flow)) => Reading { time, flow })
+  raised_readings(readings, allowance).map(reading => (reading.time, reading.flow))
 }
 
 test "a flow is raised to the nearest mL/s, and halves go up" {

@@ -3,7 +3,8 @@
 const max_name_size = 32
 const name_characters = ascii_set_where(c => c is 'a'..='z' | 'A'..='Z' | '0'..='9' | '_' | '-')
 
-// Within a line, these are looked for in this order.
+// The first four are looked for in this order within a line. `incomplete` and `unknown` can only be
+// told once the whole file has been read.
 pub type Problem = malformed | range | repeat | order | incomplete | unknown
 
 // Why a file was refused, and the line at fault if there is one.

@@ -1,5 +1,5 @@
 // Reads the HYDRO file, a line at a time.
-import ./allowance { can_raise, raised_flow, raised_readings, raised_rows }
+import ./allowance { can_raise, exact_raised_readings, raised_flow, raised_readings }
 import ./fields { Number, Problem, Rejection, in_range, thousandths, whole }
 import ./hydrograph { Hydrograph, Reading }
 import ./units { Flow, Percent, Seconds }
@@ -29,7 +29,7 @@ pub fn HydrographFile.add_line(edit self, line_number: Int, fields: [List<u8>]) 
 pub fn HydrographFile.ends_flowing(self) -> Bool { @rows.last() is some(row) and row.flow > 0 }
 
 // Returns the rows, and the time at which a run with this tail ends.
-pub fn HydrographFile.finish(self, tail: Seconds) -> (WrittenStorm, Seconds) {
+pub fn HydrographFile.finish(self, tail: Seconds) -> (StormRows, Seconds) {
   // No row is lost or changed.
   claim if succeeds {
     readings = result.0.readings
@@ -49,23 +49,23 @@ pub fn HydrographFile.finish(self, tail: Seconds) -> (WrittenStorm, Seconds) {
       @rows.map(row => Reading { time: in_range(Seconds.of(row.time.value())), flow: row.flow })
 
     end_time = in_range(Seconds.of(readings[readings.size - 1].time + tail))
-    (WrittenStorm { readings, line_numbers: @rows.map(row => row.line_number) }, end_time)
+    (StormRows { readings, line_numbers: @rows.map(row => row.line_number) }, end_time)
   } catch problem {
     fail Rejection { problem }
   }
 }
 
 // A whole file's rows, which several storms may each raise by their own allowance.
-pub type WrittenStorm { pub readonly readings: List<Reading>, line_numbers: List<Int> }
+pub type StormRows { pub readonly readings: List<Reading>, line_numbers: List<Int> }
   where line_numbers.size == readings.size
 
 // R24 and R25: the hydrograph is all the written rows, raised by this allowance.
-pub spec fn WrittenStorm.gives(self, hydrograph: Hydrograph, allowance: Percent) -> Bool {
+pub spec fn StormRows.gives(self, hydrograph: Hydrograph, allowance: Percent) -> Bool {
   can_raise(@readings, allowance)
-    and hydrograph.readings == raised_rows(@readings, allowance, @readings.size)
+    and hydrograph.readings == exact_raised_readings(@readings, allowance, @readings.size)
 }
 
-pub fn WrittenStorm.raised(self, allowance: Percent) -> Hydrograph {
+pub fn StormRows.raised(self, allowance: Percent) -> Hydrograph {
   claim succeeds == can_raise(@readings, allowance)
   claim if succeeds {
     @gives(result, allowance) and result.last_time() == @readings[@readings.size - 1].time

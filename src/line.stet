@@ -50,6 +50,10 @@ pub fn Line.add(edit self, byte: u8) {
 // are always needed, since times of any length are compared.
 fn is_needless(field: [u8], is_leading_zero: Bool) -> Bool {
   if field.size <= max_path_size { return false }
+
+  // A field this long can only be a number, which is all digits between its sign and its point.
+  // This byte is too far in to be the sign, and too far from the end to be the point. It's kept, so
+  // if it isn't a digit, the field stays malformed whatever is dropped after it.
   is_already_malformed = not field[field.size - 1 - max_fraction_size].is_digit()
   is_leading_zero or is_already_malformed
 }

@@ -34,14 +34,14 @@ fn as_numbers(field: [u8]) -> (Number?, Number?, Number?) {
 }
 
 test "a long field is the same number as was written, or is still malformed" {
-  written = each("", "-", "x", "1", ".")
+  field = each("", "-", "x", "1", ".")
     + "0".repeat(each(0, 992) + each(0, 27, 28, 29, 30, 31, 32, 33, 34, 70))
     + each("", "1", "10", "90".repeat(20))
     + each("", ".", ".0", ".01", ".000", ".001", ".0000", ".00000", ".0.0", "-0", "x00000", "x")
-  if written.is_empty() { return }
-  [kept] = split_fields(written) else panic("there's one field")
-  expect as_numbers(kept) == as_numbers(written)
+  if field.is_empty() { return }
+  [kept] = split_fields(field) else panic("there's one field")
+  expect as_numbers(kept) == as_numbers(field)
 
   // It could also be a name or a path.
-  if written.size <= 1024 { expect kept == written.bytes } else { expect kept.size > 1024 }
+  if field.size <= 1024 { expect kept == field.bytes } else { expect kept.size > 1024 }
 }

@@ -12,7 +12,7 @@ import ./expected
 import ./expected_check
 import ./fields { Rejection }
 import ./hydrograph { Hydrograph }
-import ./hydrograph_file { HydrographFile, WrittenStorm }
+import ./hydrograph_file { HydrographFile, StormRows }
 import ./input { read_lines }
 import ./plan { PlannedStorm }
 import ./plan_file { PlanFile }
@@ -56,8 +56,8 @@ fn read_hydrograph(
   naming_file(name, () => {
     var file = HydrographFile(allowance)
     read_lines(path, (line_number, fields) => file.add_line(line_number, fields))
-    (written, end_time) = file.finish(tail)
-    (written.raised(allowance), end_time)
+    (rows, end_time) = file.finish(tail)
+    (rows.raised(allowance), end_time)
   })
 }
 
@@ -70,10 +70,10 @@ fn read_scenario(given: Arguments) -> Scenario {
   }
 
   claim if succeeds {
-    any HydrographFile.finish(file, tail) returned (written, end_time) {
+    any HydrographFile.finish(file, tail) returned (rows, end_time) {
       file.allowance == given.allowance
         and tail == given.tail
-        and written.gives(result.hydrograph, given.allowance)
+        and rows.gives(result.hydrograph, given.allowance)
         and result.end_time == end_time
     }
   }
@@ -85,17 +85,15 @@ fn read_scenario(given: Arguments) -> Scenario {
 }
 
 // R16 lets a plan name any file, so this is the one place where data chooses what's read.
-fn storm_path(plan: Setting, written: Str) -> Path {
-  system.any_path(
-    if written.starts_with("/") { written } else { "{plan.parent_folder()}/{written}" }
-  )
+fn storm_path(plan: Setting, path: Str) -> Path {
+  system.any_path(if path.starts_with("/") { path } else { "{plan.parent_folder()}/{path}" })
 }
 
 // The allowance is that of the first storm with this PATH.
-fn read_storm(plan: Setting, path: Str, allowance: Percent) -> WrittenStorm {
+fn read_storm(plan: Setting, path: Str, allowance: Percent) -> StormRows {
   claim if succeeds {
-    any HydrographFile.finish(file, _) returned (written, _) {
-      file.allowance == allowance and result == written
+    any HydrographFile.finish(file, _) returned (rows, _) {
+      file.allowance == allowance and result == rows
     }
   }
 
@@ -114,8 +112,8 @@ fn read_storm(plan: Setting, path: Str, allowance: Percent) -> WrittenStorm {
 
 // The hydrograph is what the storm's PATH gave, raised by the storm's allowance.
 spec fn is_read_for(hydrograph: Hydrograph, planned: PlannedStorm) -> Bool {
-  any read_storm(_, path, _) returned written {
-    path == planned.path and written.gives(hydrograph, planned.allowance)
+  any read_storm(_, path, _) returned rows {
+    path == planned.path and rows.gives(hydrograph, planned.allowance)
   }
 }
 
@@ -159,7 +157,7 @@ fn read_design(given: CheckArguments) -> Design {
     file.finish(pond)
   })
 
-  var storms = List<Storm>(), still_needed = Map<Text, WrittenStorm>()
+  var storms = List<Storm>(), still_needed = Map<Text, StormRows>()
   for i, planned in plan.storms {
     invariant storms.size == i
     invariant every j, storm in storms {
@@ -171,18 +169,18 @@ fn read_design(given: CheckArguments) -> Design {
     }
 
     invariant every path, kept in still_needed {
-      any read_storm(_, name, _) returned written { name == path and written == kept }
+      any read_storm(_, name, _) returned rows { name == path and rows == kept }
     }
 
     invariant every j in i..plan.storms.size {
       still_needed.has(plan.storms[j].path) or read_storm(path: plan.storms[j].path) never called
     }
 
-    written = still_needed.swap_remove(planned.path)
+    rows = still_needed.swap_remove(planned.path)
       else read_storm(given.plan, planned.path, planned.allowance)
-    hydrograph = naming_file(planned.path, () => written.raised(planned.allowance))
+    hydrograph = naming_file(planned.path, () => rows.raised(planned.allowance))
     if plan.storms[i + 1..].any(later => later.path == planned.path) {
-      still_needed[planned.path] = written
+      still_needed[planned.path] = rows
     }
 
     scenario = Scenario { pond, start_storage, hydrograph, end_time: max_seconds }
@@ -271,7 +269,7 @@ fn main() -> u8 uses Env.args, files.read, system.any_path, Stdin, Stdout, Log {
     read_lines,
     PondFile.finish,
     HydrographFile.add_line,
-    WrittenStorm.raised,
+    StormRows.raised,
     fields.Number.value,
   ]
 

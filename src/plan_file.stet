@@ -12,9 +12,9 @@ const max_storms = 100
 const max_limits = 100
 
 // A requirement whose outlet hasn't been looked up yet.
-type Written = release(Flow) | freeboard(Depth) | dry(Text) | drain(Level, Seconds)
+type UnresolvedRequirement = release(Flow) | freeboard(Depth) | dry(Text) | drain(Level, Seconds)
 
-type Line = storm(PlannedStorm) | limit(event: Text, Written)
+type PlanEntry = storm(PlannedStorm) | limit(event: Text, UnresolvedRequirement)
 
 // Takes the fields after a storm's PATH.
 fn parse_allowance(fields: [List<u8>]) -> Percent {
@@ -26,7 +26,7 @@ fn parse_allowance(fields: [List<u8>]) -> Percent {
 }
 
 // Each case reads all its fields before it checks a range, since `malformed` comes before `range`.
-fn parse_line(fields: [List<u8>]) -> Line {
+fn parse_entry(fields: [List<u8>]) -> PlanEntry {
   match fields {
     ["storm", name, event, path, ..] if path.size <= max_path_size => :storm(PlannedStorm {
       name: parse_name(name),
@@ -53,11 +53,11 @@ fn parse_line(fields: [List<u8>]) -> Line {
 }
 
 // A limit that has yet to be checked against the pond, and the storms that may come later.
-data LimitLine { line_number: Int, event: Text, written: Written }
+data LimitLine { line_number: Int, event: Text, requirement: UnresolvedRequirement }
 
 // The limit is the one on this line, and any outlet is the pond's of that name.
 spec fn LimitLine.gives(self, limit: Limit, pond: Pond) -> Bool {
-  limit.event == @event and match @written {
+  limit.event == @event and match @requirement {
     :release(flow) => limit.requirement == :release(flow)
     :freeboard(depth) => limit.requirement == :freeboard(depth)
     :dry(name) =>
@@ -68,7 +68,7 @@ spec fn LimitLine.gives(self, limit: Limit, pond: Pond) -> Bool {
 
 fn LimitLine.resolve(self, storms: [PlannedStorm], pond: Pond) -> Limit {
   if not storms.any(storm => storm.event == @event) { fail Problem.unknown }
-  requirement: Requirement = match @written {
+  requirement: Requirement = match @requirement {
     :release(flow) => :release(flow)
     :freeboard(depth) => :freeboard(depth)
     :dry(name) => {
@@ -97,15 +97,15 @@ pub fn PlanFile.new() -> PlanFile { PlanFile {} }
 
 // Takes a line that isn't blank or a comment.
 pub fn PlanFile.add_line(edit self, line_number: Int, fields: [List<u8>]) {
-  match parse_line(fields) {
+  match parse_entry(fields) {
     :storm(storm) => {
       if @storms.size == max_storms { fail Problem.range }
       if @storms.any(other => other.storm.name == storm.name) { fail Problem.repeat }
       @storms.push(StormLine { line_number, storm })
     }
-    :limit(event, written) => {
+    :limit(event, requirement) => {
       if @limits.size == max_limits { fail Problem.range }
-      @limits.push(LimitLine { line_number, event, written })
+      @limits.push(LimitLine { line_number, event, requirement })
     }
   }
 }

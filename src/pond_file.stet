@@ -9,10 +9,10 @@ import ./units { Area, Coefficient, Length, Level, Volume }
 
 const max_stage_rows = 1000
 
-type Line = stage(Stage) | outlet(Outlet) | start(Level)
+type PondEntry = stage(Stage) | outlet(Outlet) | start(Level)
 
 // Each case reads all its fields before it checks a range, since `malformed` comes before `range`.
-fn parse_line(fields: [List<u8>]) -> Line {
+fn parse_entry(fields: [List<u8>]) -> PondEntry {
   match fields {
     ["stage", level_field, volume_field] => {
       level = signed_millionths(level_field)
@@ -66,7 +66,7 @@ pub fn PondFile.new() -> PondFile { PondFile {} }
 
 // Takes a line that isn't blank or a comment.
 pub fn PondFile.add_line(edit self, line_number: Int, fields: [List<u8>]) {
-  match parse_line(fields) {
+  match parse_entry(fields) {
     :stage(stage) => {
       if @rows.size == max_stage_rows or (@rows.is_empty() and stage.volume != 0) {
         fail Problem.range
