@@ -28,36 +28,37 @@ pub fn HydrographFile.add_line(edit self, line_number: Int, fields: [List<u8>]) 
 
 pub fn HydrographFile.ends_flowing(self) -> Bool { @rows.last() is some(row) and row.flow > 0 }
 
-// Returns the rows, and the time at which a run with this tail ends.
-pub fn HydrographFile.finish(self, tail: Seconds) -> (StormRows, Seconds) {
+pub fn HydrographFile.finish(self) -> StormRows {
   // No row is lost or changed.
   claim if succeeds {
-    readings = result.0.readings
-    readings.size == @rows.size and every i, row in @rows {
-      readings[i].time == row.time.value() and readings[i].flow == row.flow
+    result.readings.size == @rows.size and every i, row in @rows {
+      result.readings[i].time == row.time.value() and result.readings[i].flow == row.flow
     }
   }
 
-  // R10
-  claim if succeeds {
-    result.1 == result.0.readings[result.0.readings.size - 1].time + tail
-  }
-
   if @rows.size < 2 { fail Rejection { problem: :incomplete } }
-  {
-    readings =
-      @rows.map(row => Reading { time: in_range(Seconds.of(row.time.value())), flow: row.flow })
 
-    end_time = in_range(Seconds.of(readings[readings.size - 1].time + tail))
-    (StormRows { readings, line_numbers: @rows.map(row => row.line_number) }, end_time)
-  } catch problem {
+  // A time that's too late is a failure of the end time, so it names no line.
+  readings = @rows.map(row => Reading {
+    time: in_range(Seconds.of(row.time.value())),
+    flow: row.flow,
+  }) catch problem {
     fail Rejection { problem }
   }
+
+  StormRows { readings, line_numbers: @rows.map(row => row.line_number) }
 }
 
 // A whole file's rows, which several storms may each raise by their own allowance.
 pub type StormRows { pub readonly readings: List<Reading>, line_numbers: List<Int> }
-  where line_numbers.size == readings.size
+  where readings.size >= 2, line_numbers.size == readings.size
+
+// R10: when a run with this tail ends.
+pub fn StormRows.end_time(self, tail: Seconds) -> Seconds {
+  claim if succeeds { result == @readings[@readings.size - 1].time + tail }
+
+  Seconds.of(@readings[@readings.size - 1].time + tail) else fail Rejection { problem: :range }
+}
 
 // R24 and R25: the hydrograph is all the written rows, raised by this allowance.
 pub spec fn StormRows.gives(self, hydrograph: Hydrograph, allowance: Percent) -> Bool {

@@ -3,8 +3,8 @@ import ./input { problem_from, read_text }
 fn parse(text: Str, tail: Seconds, allowance: Percent = 0) -> (Hydrograph, Seconds) {
   var file = HydrographFile(allowance)
   read_text(text, (line_number, fields) => file.add_line(line_number, fields))
-  (rows, end_time) = file.finish(tail)
-  (rows.raised(allowance), end_time)
+  rows = file.finish()
+  (rows.raised(allowance), rows.end_time(tail))
 }
 
 fn problem_in(text: Str, tail: Seconds = 0, allowance: Percent = 0) -> Text {

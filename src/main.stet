@@ -56,7 +56,8 @@ fn read_hydrograph(
   naming_file(name, () => {
     var file = HydrographFile(allowance)
     read_lines(path, (line_number, fields) => file.add_line(line_number, fields))
-    (rows, end_time) = file.finish(tail)
+    rows = file.finish()
+    end_time = rows.end_time(tail)
     (rows.raised(allowance), end_time)
   })
 }
@@ -70,11 +71,10 @@ fn read_scenario(given: Arguments) -> Scenario {
   }
 
   claim if succeeds {
-    any HydrographFile.finish(file, tail) returned (rows, end_time) {
+    any HydrographFile.finish(file) returned rows {
       file.allowance == given.allowance
-        and tail == given.tail
         and rows.gives(result.hydrograph, given.allowance)
-        and result.end_time == end_time
+        and result.end_time == result.hydrograph.last_time() + given.tail
     }
   }
 
@@ -92,9 +92,7 @@ fn storm_path(plan: Setting, path: Str) -> Path {
 // The allowance is that of the first storm with this PATH.
 fn read_storm(plan: Setting, path: Str, allowance: Percent) -> StormRows {
   claim if succeeds {
-    any HydrographFile.finish(file, _) returned (rows, _) {
-      file.allowance == allowance and result == rows
-    }
+    any HydrographFile.finish(file) returned rows { file.allowance == allowance and result == rows }
   }
 
   naming_file(path, () => {
@@ -106,7 +104,7 @@ fn read_storm(plan: Setting, path: Str, allowance: Percent) -> StormRows {
 
     // R26: the last flow may have lost some of its digits.
     if lacks_end and file.ends_flowing() { fail Rejection { problem: :incomplete } }
-    file.finish(tail: 0).0
+    file.finish()
   })
 }
 
