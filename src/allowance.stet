@@ -15,6 +15,11 @@ pub fn raised_flow(flow: Flow, allowance: Percent) -> Int {
   (flow * (100 + allowance) + 50) / 100
 }
 
+// Whether the flow is still within the limit once it's raised.
+pub fn fits_when_raised(flow: Flow, allowance: Percent) -> Bool {
+  Flow.of(raised_flow(flow, allowance)) is not none
+}
+
 pub spec fn can_raise(readings: [Reading], allowance: Percent) -> Bool {
   every reading in readings { raised_flow(reading.flow, allowance) <= 1_000_000_000 }
 }
@@ -58,7 +63,7 @@ fn is_mid_slope(readings: [Reading], row: Int) -> Bool {
 // A row on the line between its neighbours mustn't change the summary (P7). Rounding could take it
 // off a sloping line, so there it's left out. A level line stays level.
 pub fn raised_readings(take readings: List<Reading>, allowance: Percent) -> List<Reading> {
-  require every reading in readings { Flow.of(raised_flow(reading.flow, allowance)) is not none }
+  require every reading in readings { fits_when_raised(reading.flow, allowance) }
   claim result == exact_raised_readings(readings, allowance, readings.size)
 
   // P11

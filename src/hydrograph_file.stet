@@ -1,5 +1,5 @@
 // Reads the HYDRO file, a line at a time.
-import ./allowance { can_raise, exact_raised_readings, raised_flow, raised_readings }
+import ./allowance { can_raise, exact_raised_readings, fits_when_raised, raised_readings }
 import ./fields { Number, Problem, Rejection, in_range, thousandths, whole }
 import ./hydrograph { Hydrograph, Reading }
 import ./units { Flow, Percent, Seconds }
@@ -12,6 +12,7 @@ data Row { line_number: Int, time: Number, flow: Flow }
 // The lines that have been read so far, as they're written. The allowance is known from the start,
 // since a flow that it raises too far comes before a later bad line.
 pub type HydrographFile { pub readonly allowance: Percent, rows: List<Row> = [] }
+  claim every row in @rows { fits_when_raised(row.flow, @allowance) }
 
 pub fn HydrographFile.new(allowance: Percent) -> HydrographFile { HydrographFile { allowance } }
 
@@ -20,7 +21,7 @@ pub fn HydrographFile.add_line(edit self, line_number: Int, fields: [List<u8>]) 
   [time_field, flow_field] = fields else fail Problem.malformed
   time = whole(time_field)
   flow = in_range(Flow.of(thousandths(flow_field).value()))
-  if Flow.of(raised_flow(flow, @allowance)) is none { fail Problem.range }
+  if not fits_when_raised(flow, @allowance) { fail Problem.range }
   if @rows.size == max_rows or (@rows.is_empty() and not time.is_zero()) { fail Problem.range }
   if @rows.last() is some(previous) and not time.exceeds(previous.time) { fail Problem.order }
   @rows.push(Row { line_number, time, flow })
@@ -36,6 +37,8 @@ pub fn HydrographFile.finish(self) -> StormRows {
     }
   }
 
+  claim if succeeds { result.allowance == @allowance }
+
   if @rows.size < 2 { fail Rejection { problem: :incomplete } }
 
   // A time that's too late is a failure of the end time, so it names no line.
@@ -46,12 +49,16 @@ pub fn HydrographFile.finish(self) -> StormRows {
     fail Rejection { problem }
   }
 
-  StormRows { readings, line_numbers: @rows.map(row => row.line_number) }
+  StormRows { readings, line_numbers: @rows.map(row => row.line_number), allowance: @allowance }
 }
 
-// A whole file's rows, which several storms may each raise by their own allowance.
-pub type StormRows { pub readonly readings: List<Reading>, line_numbers: List<Int> }
-  where readings.size >= 2, line_numbers.size == readings.size
+// A whole file's rows as they're written, and an allowance that they can all be raised by.
+pub type StormRows {
+  pub readonly readings: List<Reading>,
+  line_numbers: List<Int>,
+  pub readonly allowance: Percent,
+} where readings.size >= 2, line_numbers.size == readings.size
+  claim every reading in @readings { fits_when_raised(reading.flow, @allowance) }
 
 // R10: when a run with this tail ends.
 pub fn StormRows.end_time(self, tail: Seconds) -> Seconds {
@@ -66,20 +73,27 @@ pub spec fn StormRows.gives(self, hydrograph: Hydrograph, allowance: Percent) ->
     and hydrograph.readings == exact_raised_readings(@readings, allowance, @readings.size)
 }
 
-pub fn StormRows.raised(self, allowance: Percent) -> Hydrograph {
-  claim succeeds == can_raise(@readings, allowance)
-  claim if succeeds {
-    @gives(result, allowance) and result.last_time() == @readings[@readings.size - 1].time
-  }
+pub fn StormRows.raised(self) -> Hydrograph {
+  claim @gives(result, @allowance) and result.last_time() == @readings[@readings.size - 1].time
 
   // P11
-  claim if succeeds and allowance == 0 { result.readings == @readings }
+  claim if @allowance == 0 { result.readings == @readings }
+
+  Hydrograph(raised_readings(@readings, @allowance))
+}
+
+// R27: a later storm with the same PATH uses these rows too. They were only checked against an
+// earlier storm's allowance, so a larger one may take a flow past the limit.
+pub fn StormRows.change_allowance(edit self, allowance: Percent) {
+  claim succeeds == can_raise(@readings, allowance)
+  claim if succeeds { @allowance == allowance }
+  claim @readings == old @readings
 
   for row, reading in @readings {
-    if Flow.of(raised_flow(reading.flow, allowance)) is none {
+    if not fits_when_raised(reading.flow, allowance) {
       fail Rejection { problem: :range, line_number: @line_numbers[row] }
     }
   }
 
-  Hydrograph(raised_readings(@readings, allowance))
+  @allowance = allowance
 }

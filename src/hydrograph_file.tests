@@ -1,10 +1,14 @@
 import ./input { problem_from, read_text }
 
-fn parse(text: Str, tail: Seconds, allowance: Percent = 0) -> (Hydrograph, Seconds) {
+fn rows_of(text: Str, allowance: Percent) -> StormRows {
   var file = HydrographFile(allowance)
   read_text(text, (line_number, fields) => file.add_line(line_number, fields))
-  rows = file.finish()
-  (rows.raised(allowance), rows.end_time(tail))
+  file.finish()
+}
+
+fn parse(text: Str, tail: Seconds, allowance: Percent = 0) -> (Hydrograph, Seconds) {
+  rows = rows_of(text, allowance)
+  (rows.raised(), rows.end_time(tail))
 }
 
 fn problem_in(text: Str, tail: Seconds = 0, allowance: Percent = 0) -> Text {
@@ -56,4 +60,12 @@ test "a flow that's raised too far is a failure of its own line" {
   expect problem_in("0 0\n" + each("0 400000", "1 400000\nx", "1 400000\n2 800000"), allowance: 200)
     == "range 2"
   expect problem_in("0 0\nx 400000", allowance: 200) == "malformed 2"
+}
+
+test "the rows can be raised by another allowance, unless it takes a flow past the limit" {
+  var rows = rows_of("0 0\n# peak\n1 800000\n2 0", allowance: 10)
+  expect rows.raised().peak_flow() == 880_000_000
+  rows.change_allowance(25)
+  expect rows.raised().peak_flow() == 1_000_000_000
+  expect problem_from(() => rows.change_allowance(26)) == "range 3"
 }

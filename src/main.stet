@@ -58,7 +58,7 @@ fn read_hydrograph(
     read_lines(path, (line_number, fields) => file.add_line(line_number, fields))
     rows = file.finish()
     end_time = rows.end_time(tail)
-    (rows.raised(allowance), end_time)
+    (rows.raised(), end_time)
   })
 }
 
@@ -92,7 +92,9 @@ fn storm_path(plan: Setting, path: Str) -> Path {
 // The allowance is that of the first storm with this PATH.
 fn read_storm(plan: Setting, path: Str, allowance: Percent) -> StormRows {
   claim if succeeds {
-    any HydrographFile.finish(file) returned rows { file.allowance == allowance and result == rows }
+    any HydrographFile.finish(file) returned rows {
+      file.allowance == allowance and result == rows and result.allowance == allowance
+    }
   }
 
   naming_file(path, () => {
@@ -167,18 +169,24 @@ fn read_design(given: CheckArguments) -> Design {
     }
 
     invariant every path, kept in still_needed {
-      any read_storm(_, name, _) returned rows { name == path and rows == kept }
+      any read_storm(_, name, _) returned rows { name == path and rows.readings == kept.readings }
     }
 
     invariant every j in i..plan.storms.size {
       still_needed.has(plan.storms[j].path) or read_storm(path: plan.storms[j].path) never called
     }
 
-    rows = still_needed.swap_remove(planned.path)
-      else read_storm(given.plan, planned.path, planned.allowance)
-    hydrograph = naming_file(planned.path, () => rows.raised(planned.allowance))
-    if plan.storms[i + 1..].any(later => later.path == planned.path) {
-      still_needed[planned.path] = rows
+    if edit still_needed.get(planned.path) is some(rows) {
+      naming_file(planned.path, () => rows.change_allowance(planned.allowance))
+    } else {
+      still_needed[planned.path] = read_storm(given.plan, planned.path, planned.allowance)
+    }
+
+    hydrograph = still_needed[planned.path].raised()
+
+    // Keeping every file's rows to the end would double the memory that a large plan takes.
+    if not plan.storms[i + 1..].any(later => later.path == planned.path) {
+      _ = still_needed.swap_remove(planned.path)
     }
 
     scenario = Scenario { pond, start_storage, hydrograph, end_time: max_seconds }
