@@ -2,6 +2,7 @@
 import ./allowance { can_raise, exact_raised_readings, fits_when_raised, raised_readings }
 import ./fields { Number, Problem, Rejection, in_range, thousandths, whole }
 import ./hydrograph { Hydrograph, Reading }
+import ./line { Line }
 import ./units { Flow, Percent, Seconds }
 
 const max_rows = 100_000
@@ -11,25 +12,36 @@ data Row { line_number: Int, time: Number, flow: Flow }
 
 // The lines that have been read so far, as they're written. The allowance is known from the start,
 // since a flow that it raises too far comes before a later bad line.
-pub type HydrographFile { pub readonly allowance: Percent, rows: List<Row> = [] }
+pub type HydrographFile {
+  pub readonly allowance: Percent,
+  rows: List<Row> = [],
+  last_row_has_end: Bool = false,
+}
   claim every row in @rows { fits_when_raised(row.flow, @allowance) }
 
 pub fn HydrographFile.new(allowance: Percent) -> HydrographFile { HydrographFile { allowance } }
 
 // Takes a line that isn't blank or a comment.
-pub fn HydrographFile.add_line(edit self, line_number: Int, fields: [List<u8>]) {
-  [time_field, flow_field] = fields else fail Problem.malformed
+pub fn HydrographFile.add_line(edit self, line: Line) {
+  [time_field, flow_field] = line.fields else fail Problem.malformed
   time = whole(time_field)
   flow = in_range(Flow.of(thousandths(flow_field).value()))
   if not fits_when_raised(flow, @allowance) { fail Problem.range }
   if @rows.size == max_rows or (@rows.is_empty() and not time.is_zero()) { fail Problem.range }
   if @rows.last() is some(previous) and not time.exceeds(previous.time) { fail Problem.order }
-  @rows.push(Row { line_number, time, flow })
+  @rows.push(Row { line_number: line.number, time, flow })
+  @last_row_has_end = line.has_end
 }
 
-pub fn HydrographFile.ends_flowing(self) -> Bool { @rows.last() is some(row) and row.flow > 0 }
+// What a storm is read for.
+pub type Purpose = single_run | check
 
-pub fn HydrographFile.finish(self) -> StormRows {
+// R26: a check refuses a last row that may have lost some of its flow's digits.
+fn HydrographFile.is_cut_short(self, purpose: Purpose) -> Bool {
+  purpose is :check and @rows.last() is some(row) and row.flow > 0 and not @last_row_has_end
+}
+
+pub fn HydrographFile.finish(self, purpose: Purpose) -> StormRows {
   // No row is lost or changed.
   claim if succeeds {
     result.readings.size == @rows.size and every i, row in @rows {
@@ -39,7 +51,7 @@ pub fn HydrographFile.finish(self) -> StormRows {
 
   claim if succeeds { result.allowance == @allowance }
 
-  if @rows.size < 2 { fail Rejection { problem: :incomplete } }
+  if @rows.size < 2 or @is_cut_short(purpose) { fail Rejection { problem: :incomplete } }
 
   // A time that's too late is a failure of the end time, so it names no line.
   readings = @rows.map(row => Reading {

@@ -1,9 +1,9 @@
 import ./input { problem_from, read_text }
 
-fn rows_of(text: Str, allowance: Percent) -> StormRows {
+fn rows_of(text: Str, allowance: Percent = 0, purpose: Purpose = :single_run) -> StormRows {
   var file = HydrographFile(allowance)
-  read_text(text, (line_number, fields) => file.add_line(line_number, fields))
-  file.finish()
+  read_text(text, line => file.add_line(line))
+  file.finish(purpose)
 }
 
 fn parse(text: Str, tail: Seconds, allowance: Percent = 0) -> (Hydrograph, Seconds) {
@@ -28,6 +28,13 @@ test "bad lines" {
   expect problem_in("1 1\n2 1") == "range 1"
   expect problem_in("0 1\n5 1\n" + each("5 1", "04 1")) == "order 3"
   expect problem_in(each("", "0 1")) == "incomplete"
+}
+
+test "only a check refuses a last row that has a flow and no line end" {
+  expect problem_in("0 0\n1 4") == "ok"
+  expect problem_from(() => rows_of("0 0\n1 4", purpose: :check)) == "incomplete"
+  expect problem_from(() => rows_of(each("0 0\n1 4\n", "0 4\n1 0", "0 0\n1 4\n#"), purpose: :check))
+    == "ok"
 }
 
 test "the end time has a limit, which is checked after every line" {

@@ -7,9 +7,9 @@ const byte_order_mark = "\u{feff}"
 
 // Reads the next line, and its LF or CRLF. `Reader.read_line` isn't used, since it holds the whole
 // line.
-fn next_line(edit reader: io.Reader) -> Line? {
+fn next_line(edit reader: io.Reader, number: Int) -> Line? {
   if reader.fill(1) == 0 { return none }
-  var line = Line()
+  var line = Line(number)
   while reader.fill(2) > 0 {
     byte = reader.buffered()[0]
     reader.skip(1)
@@ -24,26 +24,22 @@ fn next_line(edit reader: io.Reader) -> Line? {
   line
 }
 
-// Passes `add_line` the number and the fields of each line that isn't blank or a comment. Reads
-// standard input if there's no path. Returns whether the last of those lines lacks its end.
-pub fn read_lines(path: Path?, add_line: fn(Int, [List<u8>]) fails Problem) -> ignorable Bool {
-  var reader = io.reader_or_stdin(path), line_number = 0, lacks_end = false
+// Passes `add_line` each line that isn't blank or a comment. Reads standard input if there's no
+// path.
+pub fn read_lines(path: Path?, add_line: fn(Line) fails Problem) {
+  var reader = io.reader_or_stdin(path), line_number = 0
   _ = reader.fill(byte_order_mark.size)
   if reader.buffered().starts_with(byte_order_mark) { reader.skip(byte_order_mark.size) }
-  while next_line(edit reader) is some(line) {
+  while next_line(edit reader, line_number + 1) is some(line) {
     line_number += 1
     {
       // An editor may show what follows the CR as a line of its own.
       if line.has_cr_in_comment { fail Problem.malformed }
-      if line.fields.is_empty() { continue }
-      lacks_end = not line.has_end
-      add_line(line_number, line.fields)
+      if not line.fields.is_empty() { add_line(line) }
     } catch problem {
       // A file that can't be read to its end is reported as that, and not for a bad line.
       while reader.next() is not none {}
       fail Rejection { problem, line_number }
     }
   }
-
-  lacks_end
 }

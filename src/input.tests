@@ -2,7 +2,7 @@ import system { FakeStdin }
 import tasks
 
 // Passes each line of `text` to `add_line`, as if it were read from a file.
-pub fn read_text(text: Str, add_line: fn(Int, [List<u8>]) fails Problem) {
+pub fn read_text(text: Str, add_line: fn(Line) fails Problem) {
   with Stdin = FakeStdin.new(text) {
     read_lines(none, add_line) catch io.Error(e) { panic("a fake input can be read: {e}") }
   }
@@ -17,7 +17,7 @@ pub fn problem_from<T>(parse: fn() -> T fails Rejection) -> Text {
   "ok"
 }
 
-fn refuse_every_line() { read_lines(none, (_, _) => fail Problem.malformed) }
+fn refuse_every_line() { read_lines(none, _ => fail Problem.malformed) }
 
 test "a bad line is reported with its number" with Stdin = FakeStdin.new("# storm\nx\ny\n") {
   expect refuse_every_line() fails Rejection { problem: :malformed, line_number: 2 }
@@ -30,8 +30,8 @@ test "lines are the same wherever a pipe pauses" with Stdin = FakeStdin.new("") 
   Stdin.after(1s, mixed_line_ends.bytes[..at])
   Stdin.after(2s, mixed_line_ends.bytes[at..])
   var seen = ""
-  read_lines(none, (number, fields) => {
-    seen.add("{number}:{fields.map(field => field.utf8_lossy()).join(",")} ")
+  read_lines(none, line => {
+    seen.add("{line.number}:{line.fields.map(field => field.utf8_lossy()).join(",")} ")
   })
 
   expect seen == "1:a,b 4:c\r 5:d\re 6:f\r "

@@ -14,14 +14,15 @@ type Place = between_fields | in_field | past_fields | in_comment
 
 // A blank line or a comment has no fields.
 pub type Line {
+  pub readonly number: Int,
   pub readonly fields: List<List<u8>> = [],
   pub readonly has_cr_in_comment: Bool = false,
-  pub has_end: Bool = false,
+  pub has_end: Bool = false,  // Only an input's last line may lack its LF.
   place: Place = :between_fields,
   is_all_zeros: Bool = false,  // of the last field, apart from its sign
 }
 
-pub fn Line.new() -> Line { Line {} }
+pub fn Line.new(number: Int) -> Line { Line { number } }
 
 // Takes the next byte, which isn't part of the line's end.
 pub fn Line.add(edit self, byte: u8) {

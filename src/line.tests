@@ -1,7 +1,7 @@
 import ./fields { Number, signed_millionths, thousandths, whole }
 
 fn split_fields(text: [u8]) -> List<List<u8>> {
-  var line = Line()
+  var line = Line(number: 1)
   for byte in text { line.add(byte) }
   line.fields
 }

@@ -12,7 +12,7 @@ import ./expected
 import ./expected_check
 import ./fields { Rejection }
 import ./hydrograph { Hydrograph }
-import ./hydrograph_file { HydrographFile, StormRows }
+import ./hydrograph_file { HydrographFile, Purpose, StormRows }
 import ./input { read_lines }
 import ./plan { PlannedStorm }
 import ./plan_file { PlanFile }
@@ -20,7 +20,7 @@ import ./pond { Pond }
 import ./pond_file { PondFile }
 import ./report { print_report }
 import ./scenario { Scenario }
-import ./units { Percent, Seconds, Volume, max_seconds }
+import ./units { Percent, Volume, max_seconds }
 
 // Exit codes 0 and 1 are for runs that gave their results.
 data Failure { exit_code: u8, word: Text, detail: Text } where exit_code >= 2
@@ -41,24 +41,23 @@ fn naming_file<T>(name: Str, read_file: fn() -> T fails io.Error | Rejection) ->
 fn read_pond(name: Setting) -> (Pond, Volume) {
   naming_file(name, () => {
     var file = PondFile()
-    read_lines("{name}", (line_number, fields) => file.add_line(line_number, fields))
+    read_lines("{name}", line => file.add_line(line))
     file.finish()
   })
 }
 
 // Reads standard input if there's no path.
-fn read_hydrograph(
-  name: Str,
-  path: Path?,
-  tail: Seconds,
-  allowance: Percent,
-) -> (Hydrograph, Seconds) {
+fn read_storm(name: Str, path: Path?, allowance: Percent, purpose: Purpose) -> StormRows {
+  claim if succeeds {
+    any HydrographFile.finish(file, _) returned rows {
+      file.allowance == allowance and result == rows and result.allowance == allowance
+    }
+  }
+
   naming_file(name, () => {
     var file = HydrographFile(allowance)
-    read_lines(path, (line_number, fields) => file.add_line(line_number, fields))
-    rows = file.finish()
-    end_time = rows.end_time(tail)
-    (rows.raised(), end_time)
+    read_lines(path, line => file.add_line(line))
+    file.finish(purpose)
   })
 }
 
@@ -71,7 +70,7 @@ fn read_scenario(given: Arguments) -> Scenario {
   }
 
   claim if succeeds {
-    any HydrographFile.finish(file) returned rows {
+    any HydrographFile.finish(file, _) returned rows {
       file.allowance == given.allowance
         and rows.gives(result.hydrograph, given.allowance)
         and result.end_time == result.hydrograph.last_time() + given.tail
@@ -80,8 +79,9 @@ fn read_scenario(given: Arguments) -> Scenario {
 
   (pond, start_storage) = read_pond(given.pond)
   path: Path? = if given.hydrograph == "-" { none } else { "{given.hydrograph}" }
-  (hydrograph, end_time) = read_hydrograph(given.hydrograph, path, given.tail, given.allowance)
-  Scenario { pond, start_storage, hydrograph, end_time }
+  rows = read_storm(given.hydrograph, path, given.allowance, :single_run)
+  end_time = naming_file(given.hydrograph, () => rows.end_time(given.tail))
+  Scenario { pond, start_storage, hydrograph: rows.raised(), end_time }
 }
 
 // R16 lets a plan name any file, so this is the one place where data chooses what's read.
@@ -89,31 +89,10 @@ fn storm_path(plan: Setting, path: Str) -> Path {
   system.any_path(if path.starts_with("/") { path } else { "{plan.parent_folder()}/{path}" })
 }
 
-// The allowance is that of the first storm with this PATH.
-fn read_storm(plan: Setting, path: Str, allowance: Percent) -> StormRows {
-  claim if succeeds {
-    any HydrographFile.finish(file) returned rows {
-      file.allowance == allowance and result == rows and result.allowance == allowance
-    }
-  }
-
-  naming_file(path, () => {
-    var file = HydrographFile(allowance)
-    lacks_end = read_lines(
-      storm_path(plan, path),
-      (line_number, fields) => file.add_line(line_number, fields),
-    )
-
-    // R26: the last flow may have lost some of its digits.
-    if lacks_end and file.ends_flowing() { fail Rejection { problem: :incomplete } }
-    file.finish()
-  })
-}
-
 // The hydrograph is what the storm's PATH gave, raised by the storm's allowance.
 spec fn is_read_for(hydrograph: Hydrograph, planned: PlannedStorm) -> Bool {
-  any read_storm(_, path, _) returned rows {
-    path == planned.path and rows.gives(hydrograph, planned.allowance)
+  any read_storm(name, _, _, _) returned rows {
+    name == planned.path and rows.gives(hydrograph, planned.allowance)
   }
 }
 
@@ -148,12 +127,12 @@ fn read_design(given: CheckArguments) -> Design {
   }
 
   // No PATH is read twice, so the storms that share one get the same rows (P13).
-  claim before read_storm(_, path, _) { read_storm(path: path) never called }
+  claim before read_storm(name, _, _, _) { read_storm(name: name) never called }
 
   (pond, start_storage) = read_pond(given.pond)
   plan = naming_file(given.plan, () => {
     var file = PlanFile()
-    read_lines("{given.plan}", (line_number, fields) => file.add_line(line_number, fields))
+    read_lines("{given.plan}", line => file.add_line(line))
     file.finish(pond)
   })
 
@@ -169,17 +148,20 @@ fn read_design(given: CheckArguments) -> Design {
     }
 
     invariant every path, kept in still_needed {
-      any read_storm(_, name, _) returned rows { name == path and rows.readings == kept.readings }
+      any read_storm(name, _, _, _) returned rows {
+        name == path and rows.readings == kept.readings
+      }
     }
 
     invariant every j in i..plan.storms.size {
-      still_needed.has(plan.storms[j].path) or read_storm(path: plan.storms[j].path) never called
+      still_needed.has(plan.storms[j].path) or read_storm(name: plan.storms[j].path) never called
     }
 
     if edit still_needed.get(planned.path) is some(rows) {
       naming_file(planned.path, () => rows.change_allowance(planned.allowance))
     } else {
-      still_needed[planned.path] = read_storm(given.plan, planned.path, planned.allowance)
+      path = storm_path(given.plan, planned.path)
+      still_needed[planned.path] = read_storm(planned.path, path, planned.allowance, :check)
     }
 
     hydrograph = still_needed[planned.path].raised()

@@ -3,7 +3,7 @@ import system
 import ./fields {
   Problem, Rejection, in_range, millionths, parse_name, signed_millionths, thousandths, whole,
 }
-import ./line { max_path_size }
+import ./line { Line, max_path_size }
 import ./plan { Limit, Plan, PlannedStorm, Requirement }
 import ./pond { Pond }
 import ./units { Depth, Flow, Level, Percent, Seconds }
@@ -96,16 +96,16 @@ pub type PlanFile { storms: List<StormLine> = [], limits: List<LimitLine> = [] }
 pub fn PlanFile.new() -> PlanFile { PlanFile {} }
 
 // Takes a line that isn't blank or a comment.
-pub fn PlanFile.add_line(edit self, line_number: Int, fields: [List<u8>]) {
-  match parse_entry(fields) {
+pub fn PlanFile.add_line(edit self, line: Line) {
+  match parse_entry(line.fields) {
     :storm(storm) => {
       if @storms.size == max_storms { fail Problem.range }
       if @storms.any(other => other.storm.name == storm.name) { fail Problem.repeat }
-      @storms.push(StormLine { line_number, storm })
+      @storms.push(StormLine { line_number: line.number, storm })
     }
     :limit(event, requirement) => {
       if @limits.size == max_limits { fail Problem.range }
-      @limits.push(LimitLine { line_number, event, requirement })
+      @limits.push(LimitLine { line_number: line.number, event, requirement })
     }
   }
 }

@@ -7,7 +7,7 @@ const crest = 500_000
 // Reads a plan for a pond that goes from -1 m to 1 m, and has a weir named w at `crest`.
 fn parse(text: Str) -> Plan {
   var file = PlanFile()
-  read_text(text, (line_number, fields) => file.add_line(line_number, fields))
+  read_text(text, line => file.add_line(line))
   rows: List<Stage> = [
     Stage { level: -1_000_000, volume: 0 },
     Stage { level: 1_000_000, volume: 9 },

@@ -2,6 +2,7 @@
 import ./fields {
   Problem, Rejection, in_range, millionths, parse_name, signed_millionths, thousandths, whole,
 }
+import ./line { Line }
 import ./outlets { Outlet, Shape }
 import ./pond { Pond, max_outlets }
 import ./stages { Stage, Stages }
@@ -65,8 +66,8 @@ pub type PondFile {
 pub fn PondFile.new() -> PondFile { PondFile {} }
 
 // Takes a line that isn't blank or a comment.
-pub fn PondFile.add_line(edit self, line_number: Int, fields: [List<u8>]) {
-  match parse_entry(fields) {
+pub fn PondFile.add_line(edit self, line: Line) {
+  match parse_entry(line.fields) {
     :stage(stage) => {
       if @rows.size == max_stage_rows or (@rows.is_empty() and stage.volume != 0) {
         fail Problem.range
@@ -78,12 +79,17 @@ pub fn PondFile.add_line(edit self, line_number: Int, fields: [List<u8>]) {
     :outlet(outlet) => {
       if @outlets.size == max_outlets { fail Problem.range }
       if @outlets.any(other => other.name == outlet.name) { fail Problem.repeat }
-      @placements.push(Placement { line_number, level: outlet.level, may_be_highest: false })
+      @placements.push(Placement {
+        line_number: line.number,
+        level: outlet.level,
+        may_be_highest: false,
+      })
+
       @outlets.push(outlet)
     }
     :start(level) => {
       if @start_level is not none { fail Problem.repeat }
-      @placements.push(Placement { line_number, level, may_be_highest: true })
+      @placements.push(Placement { line_number: line.number, level, may_be_highest: true })
       @start_level = level
     }
   }

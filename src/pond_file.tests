@@ -2,7 +2,7 @@ import ./input { problem_from, read_text }
 
 fn parse(text: Str) -> (Pond, Volume) {
   var file = PondFile()
-  read_text(text, (line_number, fields) => file.add_line(line_number, fields))
+  read_text(text, line => file.add_line(line))
   file.finish()
 }
 
