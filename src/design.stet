@@ -1,7 +1,9 @@
 // A design: a plan's limits, and each of its storms in the pond.
-import ./plan { Limit, Requirement }
+import ./hydrograph { Hydrograph }
+import ./plan { Limit, Plan, Requirement }
+import ./pond { Pond }
 import ./scenario { Scenario }
-import ./units { max_seconds }
+import ./units { Volume, max_seconds }
 
 // A storm may be routed for as long as any run may last (R20).
 pub data Storm { name: Text, event: Text, scenario: Scenario }
@@ -15,6 +17,33 @@ pub data Design { storms: List<Storm>, limits: List<Limit> }
     every storm in storms {
       any limit in limits { limit.event == storm.event }
     }
+
+// Takes the hydrograph of each of the plan's storms, in order.
+pub fn Design.new(
+  plan: Plan,
+  pond: Pond,
+  start_storage: Volume,
+  take hydrographs: List<Hydrograph>,
+) -> Design {
+  require hydrographs.size == plan.storms.size, start_storage <= pond.capacity()
+  claim result.limits == plan.limits and result.storms.size == plan.storms.size
+  claim every i, storm in result.storms {
+    storm.name == plan.storms[i].name
+      and storm.event == plan.storms[i].event
+      and storm.scenario.pond == pond
+      and storm.scenario.start_storage == start_storage
+      and storm.scenario.hydrograph == (old hydrographs)[i]
+  }
+
+  var storms = List<Storm>()
+  for i, hydrograph in take hydrographs {
+    scenario = Scenario { pond, start_storage, hydrograph, end_time: max_seconds }
+    storms.push(Storm { name: plan.storms[i].name, event: plan.storms[i].event, scenario })
+  }
+
+  prove every i, planned in plan.storms { storms[i].event == planned.event }
+  Design { storms, limits: plan.limits }
+}
 
 // The rest is what a check is proved against. It follows SPEC.md, and never calls the code that it
 // judges.
