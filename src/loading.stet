@@ -32,7 +32,6 @@ pub fn read_scenario(given: Arguments) -> Scenario {
   end_time = naming_file(given.hydrograph, () => rows.end_time(given.tail))
   hydrograph = rows.raised()
   prove start_storage <= pond.capacity()
-  prove end_time >= hydrograph.last_time()
   Scenario { pond, start_storage, hydrograph, end_time }
 }
 

@@ -83,7 +83,7 @@ fn main() -> u8 uses Env.args, files.read, system.any_path, Stdin, Stdout, Log {
     if io.write_stdout failed _ { result == 5 } else { result <= 1 }
   }
 
-  // Once every file has been accepted, nothing can crash. These all run before that.
+  // Once the input has been read and its storms raised, nothing can crash. These run before that.
   claim never panics except [
     read_lines,
     PondFile.finish,

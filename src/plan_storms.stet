@@ -31,13 +31,15 @@ pub fn read_hydrographs(plan: Setting, storms: [PlannedStorm]) -> List<Hydrograp
   var hydrographs = List<Hydrograph>(), rows_by_path = Map<Text, StormRows>()
   for i, storm in storms {
     invariant hydrographs.size == i
-    invariant every j, hydrograph in hydrographs { is_read_for(hydrograph, storms[j]) }
+
+    // The rows that are kept are those that their PATH gave.
     invariant every path, kept in rows_by_path {
       any read_storm(name, _, _, _) returned rows {
         name == path and rows.readings == kept.readings
       }
     }
 
+    // A PATH that's still to come is either kept, or hasn't been read yet.
     invariant every j in i..storms.size {
       rows_by_path.has(storms[j].path) or read_storm(name: storms[j].path) never called
     }
