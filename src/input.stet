@@ -27,11 +27,11 @@ fn next_line(edit reader: io.Reader, number: Int) -> Line? {
 // Passes `add_line` each line that isn't blank or a comment. Reads standard input if there's no
 // path.
 pub fn read_lines(path: Path?, add_line: fn(Line) fails Problem) {
-  var reader = io.reader_or_stdin(path), line_number = 0
+  var reader = io.reader_or_stdin(path), next_number = 1
   _ = reader.fill(byte_order_mark.size)
   if reader.buffered().starts_with(byte_order_mark) { reader.skip(byte_order_mark.size) }
-  while next_line(edit reader, line_number + 1) is some(line) {
-    line_number += 1
+  while next_line(edit reader, next_number) is some(line) {
+    next_number += 1
     {
       // An editor may show what follows the CR as a line of its own.
       if line.has_cr_in_comment { fail Problem.malformed }
@@ -39,7 +39,7 @@ pub fn read_lines(path: Path?, add_line: fn(Line) fails Problem) {
     } catch problem {
       // A file that can't be read to its end is reported as that, and not for a bad line.
       while reader.next() is not none {}
-      fail Rejection { problem, line_number }
+      fail Rejection { problem, line_number: line.number }
     }
   }
 }
